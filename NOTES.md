@@ -1,0 +1,25 @@
+# Notes
+
+## Open questions about the spec
+- **What ends a clause?** The spec doesn't say. Here it's punctuation, a line break or the word
+  "but". So "no dog, leak" reports a leak, and so do "no vis. leak" and "no (visible) leak", where
+  the reader meant none. "No dog or leak" reports neither.
+- **Does the "no" of one phrase negate the next?** Here it does, by the letter of the spec. In
+  "no access gate locked", with no punctuation, "gate locked" is cancelled if its row lists "no".
+- **Which phrase wins if two have the same rank and start at the same word?** Here the longer one,
+  since it says more.
+- **May a table list a phrase twice?** Here it's refused, since the spec gives each phrase one code
+  and one rank, and the order of the rows mustn't choose between two.
+- **Do skip codes outrank estimate codes?** Only if their ranks say so. A code is just a label.
+
+## Rules that must always hold
+1. A phrase with one of its negation words earlier in the same clause never sets the code.
+2. Every phrase in a note is considered, even where phrases overlap, and the highest rank decides.
+   Between equal ranks, the phrase that starts earlier decides.
+3. A note gets no code only if it has no phrase that still stands, and never gets the code of a
+   phrase that it doesn't have.
+4. A note's code depends only on that note and the table, and never on the order of the table's
+   rows or on the other notes.
+5. The report lists each phrase that was found once: as deciding, overruled or cancelled.
+6. Billing gets one row for every note, in the order given. If either file has a mistake, it gets
+   no rows at all.
