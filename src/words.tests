@@ -1,0 +1,50 @@
+// Shows the words of a text, with a bar between its clauses.
+fn shown(text: Str) -> Text {
+  split(text)
+    .chunks_by(word => word.clause)
+    .map(clause => clause.map(word => word.text).join(" "))
+    .join(" | ")
+}
+
+test "a text with no letters or digits has no words" {
+  expect split(each("", " ", "?!", "-", "'", "\u{200b}")).is_empty()
+}
+
+test "punctuation and line breaks end a clause" {
+  gap = each(",", ", ", ";", ": ", ".", "...", "…", "!", "?", "|", " (", ") ", "\n", "\r\n", "，")
+  expect shown("no dog{gap}gate locked") == "no dog | gate locked"
+}
+
+test "a dash ends a clause" {
+  expect shown("no dog{each(" - ", "- ", " -", "--", "–", "—")}gate locked")
+    == "no dog | gate locked"
+}
+
+test "spaces, a hyphen and other symbols only end a word" {
+  expect shown("no{each(" ", "  ", "\t", "\u{a0}", "-", "\u{2011}", "/", " & ", " \"")}leak")
+    == "no leak"
+}
+
+test "the word but begins a clause" {
+  expect shown("no dog BUT gate locked") == "no dog | but gate locked"
+  expect shown("no butane leak") == "no butane leak"
+}
+
+test "contractions, numbers and one-letter abbreviations are single words" {
+  expect split("can't 1.5 10:30 1,200 w/o n/a").map(word => word.text).join("+")
+    == "can't+1.5+10:30+1,200+w/o+n/a"
+  expect shown("'dog' w/dog leak/a no.5 5. 6") == "dog w dog leak a no | 5 5 | 6"
+}
+
+test "case and the way a character was typed make no difference" {
+  expect shown("CAN’T Read") == "can't read"
+  expect shown("CAFE\u{301} Straße ＤＯＧ") == "café strasse dog"
+  expect shown("le\u{ad}ak") == "leak"
+}
+
+// The search marks words off with spaces and clauses with bars.
+test "no word is empty, or has a space or a bar" (text: Text) {
+  for word in split(text) {
+    expect not word.text.is_empty() and not word.text.has(' ') and not word.text.has('|')
+  }
+}
