@@ -1,7 +1,7 @@
 // The rank rule: which of the phrases in a note decides its code.
 
-// A row of the analysts' table.
-pub data Phrase { text: Text, code: Text, rank: Int }
+// A row of the analysts' table. Its negations are spelled as `words.split` spells words.
+pub data Phrase { text: Text, code: Text, rank: Int, negations: List<Text> = [] }
 
 // A place where a note has a phrase. It covers the note's words from `start` up to `end`.
 pub data Occurrence { phrase: Phrase, start: Size, end: Size }
