@@ -25,7 +25,7 @@ pub fn ranked(take occurrences: List<Occurrence>) -> List<Occurrence> {
   occurrences
 }
 
-fn precedes(a: Occurrence, b: Occurrence) -> Bool {
+pub fn precedes(a: Occurrence, b: Occurrence) -> Bool {
   if a.phrase.rank != b.phrase.rank { return a.phrase.rank > b.phrase.rank }
   if a.start != b.start { return a.start < b.start }
   if a.end != b.end { return a.end > b.end }
