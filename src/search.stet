@@ -10,12 +10,12 @@ type Entry { phrase: Phrase, word_count: Size }
 // The phrases would take more memory than the searcher can address.
 pub data TooLarge {}
 
-// Every phrase needs at least one word, and no two may have the same words.
+// Every phrase needs at least one word, and no two may have the same `key`.
 pub fn Finder.new(take phrases: List<Phrase>) -> Finder {
   var entries = List<Entry>(), needles = List<Text>()
   for phrase in take phrases {
     phrase_words = words.split(phrase.text)
-    needles.push(spell(phrase_words).text)
+    needles.push(key(phrase_words))
     entries.push(Entry { phrase, word_count: phrase_words.size })
   }
 
@@ -38,6 +38,9 @@ pub fn Finder.find_all(self, note: [Word]) -> List<Occurrence> {
 
   found
 }
+
+// Two phrases match in just the same places if they have the same key.
+pub fn key(phrase_words: [Word]) -> Text { spell(phrase_words).text }
 
 // Words written out for the searcher, as in " dog loose | gate locked ". The spaces keep "est" from
 // matching inside "west", and the bars keep "loose gate" from matching across two clauses.

@@ -1,0 +1,52 @@
+// Reads the analysts' table, and refuses a row that could never match or is ambiguous.
+import unicode
+import ./ranking { Phrase }
+import ./search
+import ./sheet { Mistake }
+import ./words
+
+pub fn read(file: [u8]) -> List<Phrase> {
+  var phrases = List<Phrase>(), line_by_key = Map<Text, Int>()
+  sheet.each_row(file, ["phrase", "code", "rank", "negations"], (line, cells) => {
+    // A spreadsheet saves a blank row as a row of empty cells.
+    if cells.all(cell => cell.is_blank()) { return }
+
+    phrase = read_row(line, cells)
+    key = search.key(words.split(phrase.text))
+    if line_by_key.get(key) is some(first) {
+      fail Mistake { line, message: "the phrase \"{phrase.text}\" is already on line {first}" }
+    }
+
+    line_by_key[key] = line
+    phrases.push(phrase)
+  })
+
+  phrases
+}
+
+fn read_row(line: Int, cells: [Text]) -> Phrase {
+  text = unicode.words(cells[0]).join(" ")
+  if words.split(text).is_empty() { fail Mistake { line, message: "the phrase has no words" } }
+
+  // In the report, an empty code means that a note has none.
+  code = unicode.trim(cells[1])
+  if code.is_empty() { fail Mistake { line, message: "the code is empty" } }
+
+  rank = unicode.trim(cells[2]).to_int() else fail Mistake {
+    line,
+    message: "the rank \"{cells[2]}\" isn't a whole number that fits in 64 bits",
+  }
+
+  negations = unicode.words(cells[3]).map(typed => read_negation(line, typed))
+  Phrase { text, code, rank, negations }
+}
+
+// Anything but a single word, such as "no|not", would never cancel its phrase.
+fn read_negation(line: Int, typed: Str) -> Text {
+  if words.split(typed) is [word] and word.text == words.normalize(typed) { return word.text }
+
+  fail Mistake {
+    line,
+    message: "the negation \"{typed}\" isn't one word (put only spaces between negations)",
+  }
+}
