@@ -23,3 +23,23 @@
 5. The report lists each phrase that was found once: as deciding, overruled or cancelled.
 6. Billing gets one row for every note, in the order given. If either file has a mistake, it gets
    no rows at all.
+
+## Other rules that a user would notice
+- A word is a run of letters and digits, in any script. Accents count, and there's no stemming:
+  "dog" matches neither "dogs" nor "dog's", and "can't" doesn't match "cant".
+- Punctuation stays inside a word in contractions (can't, with a straight or a curly apostrophe),
+  numbers (1.5, 1,200, 10:30) and one-letter abbreviations (w/o, n/a).
+- A hyphen that touches both words, a slash or any other symbol separates words but not clauses. So
+  "gate-locked" matches "gate locked", and the "no" in "no leak/damage" reaches both.
+- A phrase matches across the end of a clause only if it has one in the same place, as "locked but
+  readable" does. Only a negation in its first clause can cancel it.
+- A phrase's own words don't cancel it, so "no access" may list "no" as a negation.
+- A second negation doesn't undo the first.
+- Each place where a note has a phrase is judged and reported by itself, so "no leak at meter, leak
+  at valve" gets the leak's code.
+- Every standing phrase but the deciding one is reported as overruled, even if it has the same code.
+  Each list in the report is in order of precedence.
+- Ids are copied unchanged, even if they're empty or repeated. The report is written for programs,
+  so a cell that begins with = isn't escaped for a spreadsheet.
+- Blank lines are skipped in both files, and so are the table's rows of empty cells. A table with no
+  rows gives no note a code.
