@@ -22,6 +22,8 @@ pub fn Clauses.new(take words: List<Word>) -> Clauses {
   var first_at = Map<Word, Size>()
   for at, word in words {
     invariant every seen, first in first_at { first < at and words[first] == seen }
+
+    // Every word so far is in the map, at its own position or an earlier one.
     invariant every i in 0..at { first_at.get(words[i]) is some(first) and first <= i }
 
     if not first_at.has(word) { first_at[word] = at }
