@@ -15,6 +15,19 @@ test "punctuation and line breaks end a clause" {
   expect shown("no dog{gap}gate locked") == "no dog | gate locked"
 }
 
+test "every kind of line break ends a clause" {
+  line_break = each("\n", "\u{b}", "\u{c}", "\r", "\u{85}", "\u{2028}", "\u{2029}")
+  expect shown("no dog{line_break}gate locked") == "no dog | gate locked"
+}
+
+test "of the ASCII symbols, just those that the README lists end a clause" {
+  for symbol in "!\"#$%&'()*+,-./:;<=>?@[\\]^_`\{|}~".chars {
+    // A hyphen beside a space is a dash.
+    is_listed = ",;:.!?|()[]-".char_list().has(symbol)
+    expect shown("no {symbol} leak") == if is_listed { "no | leak" } else { "no leak" }
+  }
+}
+
 test "a dash ends a clause" {
   expect shown("no dog{each(" - ", "- ", " -", "--", "–", "—")}gate locked")
     == "no dog | gate locked"
@@ -36,8 +49,17 @@ test "contractions, numbers and one-letter abbreviations are single words" {
   expect shown("'dog' w/dog leak/a no.5 5. 6") == "dog w dog leak a no | 5 5 | 6"
 }
 
+test "punctuation joins only the kinds of character that it's meant to" {
+  expect shown("5'a a'5 a.5 5.a a,b a:b 1;2") == "5 a a 5 a | 5 5 | a a | b a | b 1 | 2"
+  expect shown("1/a a/1 ab/c a/bc a/b/c") == "1 a a 1 ab c a bc a/b c"
+}
+
+test "a word keeps the marks that no single character includes" {
+  expect shown("कुत्ता q\u{301}x ٣") == "कुत्ता q\u{301}x ٣"
+}
+
 test "case and the way a character was typed make no difference" {
-  expect shown("CAN’T Read") == "can't read"
+  expect shown("CAN{each("’", "‘", "ʼ", "´")}T Read") == "can't read"
   expect shown("CAFE\u{301} Straße ＤＯＧ") == "café strasse dog"
   expect shown("le\u{ad}ak") == "leak"
 }
