@@ -29,8 +29,8 @@ test "of the ASCII symbols, just those that the README lists end a clause" {
 }
 
 test "a dash ends a clause" {
-  expect shown("no dog{each(" - ", "- ", " -", "--", "–", "—")}gate locked")
-    == "no dog | gate locked"
+  dash = each(" - ", "- ", " -", "--", "–", "—", "\u{2012}", "\u{2015}", "\u{2e3a}", "\u{2e3b}")
+  expect shown("no dog{dash}gate locked") == "no dog | gate locked"
 }
 
 test "spaces, a hyphen and other symbols only end a word" {
