@@ -1,4 +1,5 @@
 // These tests run the real main on a simulated machine.
+import system { FakeDisk, FakeEnv, FakeLog, FakeStdout }
 import tasks
 import server/scenarios { CommandResult, run_command, start_command, write_file }
 
@@ -62,6 +63,24 @@ test "a reader that goes away ends the tool with 141" with scenarios {
     process.close_output()
     expect process.wait_for_exit(1m) == 141
   })
+}
+
+fn disk_with_examples() -> FakeDisk {
+  var disk = FakeDisk.new()
+  disk.files["table"] = copy example_table.bytes
+  disk.files["notes"] = copy example_notes.bytes
+  disk
+}
+
+// The simulated machine's output can't fail, so this test calls main on separate fakes.
+test "lost output exits with 3"
+    with Stdout, Console = FakeStdout { lost: true },
+      Env = FakeEnv { arguments: ["table", "notes"], trusts_arguments: true },
+      Fs, Disk, FileInfo, FileControl = disk_with_examples(),
+      Log = FakeLog.new() {
+  expect main() == 3
+  expect Log.lines
+    == [`notecode: the output is incomplete: "standard output": the system reported an error`]
 }
 
 // Changes one byte of a valid file, or truncates the file there. A panic, or a loop that stops

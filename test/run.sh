@@ -29,6 +29,14 @@ diff expected out
 cat notes | expect_exit 0 "$PROGRAM" table
 diff expected out
 
+# Output that's lost, to a closed descriptor or a full disk, mustn't pass for a day's report.
+expect_exit 3 sh -c '"$PROGRAM" table notes >&-'
+expect_text err 'the output is incomplete'
+if [ -w /dev/full ]; then
+  expect_exit 3 sh -c '"$PROGRAM" table notes > /dev/full'
+  expect_text err 'the disk is full'
+fi
+
 printf '8,no leak, dog\n' >> notes
 expect_exit 1 "$PROGRAM" table notes
 expect_text err 'notes, line 3'
