@@ -33,6 +33,7 @@
   "gate-locked" matches "gate locked", and the "no" in "no leak/damage" reaches both.
 - A phrase matches across the end of a clause only if it has one in the same place, as "locked but
   readable" does. Only a negation in its first clause can cancel it.
+- In the table, a line break inside a phrase is only spacing, and doesn't end a clause.
 - A phrase's own words don't cancel it, so "no access" may list "no" as a negation.
 - A second negation doesn't undo the first.
 - Each place where a note has a phrase is judged and reported by itself, so "no leak at meter, leak

@@ -7,27 +7,61 @@ import ./report
 import ./search { Finder }
 
 // There are few tokens so that phrases often overlap, and some are parts of others.
-type Token = no | nor | est | west | dog
-
-table Gap | text: Str | ends_clause: Bool {
-  space   | " "       | false
-  spaces  | " \t"     | false
-  hyphen  | "-"       | false
-  comma   | ", "      | true
-  newline | "\n"      | true
+table Token | text: Str {
+  no        | "no"
+  nor       | "nor"
+  est       | "est"
+  west      | "west"
+  dog       | "dog"
+  but       | "but"
+  can       | "can"
+  cannot    | "can't"
+  five      | "5"
+  fraction  | "1.5"
+  time      | "10:30"
+  without   | "w/o"
+  cafe      | "café"
 }
 
+// `shown` is how the report writes the gap, where a phrase has it.
+table Gap | text: Str | shown: Str | ends_clause: Bool {
+  space   | " "       | " "        | false
+  spaces  | " \t"     | " "        | false
+  hyphen  | "-"       | "-"        | false
+  symbol  | " & "     | " & "      | false
+  comma   | ", "      | ", "       | true
+  dash    | " - "     | " - "      | true
+  bracket | "]"       | "]"        | true
+  bar     | " | "     | " | "      | true
+  newline | "\n"      | " "        | true
+}
+
+// A word of a note or a phrase, with what comes before it.
 data Typed { gap: Gap, token: Token, in_capitals: Bool = false }
-data Row { tokens: List<Token>, code: Text, rank: Int, negations: List<Token> }
+data Row { phrase: List<Typed>, code: Text, rank: Int, negations: List<Token> }
 
-fn spaced(tokens: [Token]) -> Text { tokens.map(token => token.name).join(" ") }
+fn Typed.word(self) -> Text {
+  if @in_capitals { @token.text.upper_ascii() } else { @token.text }
+}
 
-fn is_at(row: Row, note: [Typed], start: Int) -> Bool {
-  if start + row.tokens.size > note.size { return false }
-  for i, token in row.tokens {
-    if note[start + i].token != token or (i > 0 and note[start + i].gap.ends_clause) {
-      return false
-    }
+fn Typed.begins_clause(self) -> Bool { @gap.ends_clause or @token is :but }
+
+fn written(all: [Typed]) -> Text { all.map(it => "{it.gap.text}{it.word()}").join("") }
+
+fn shown(phrase: [Typed]) -> Text {
+  phrase.map(it => "{it.gap.shown}{it.word()}").join("").trim()
+}
+
+// In the table a line break is only spacing, as in a cell that was wrapped.
+fn as_read(phrase: [Typed]) -> List<Typed> {
+  phrase.map(it => if it.gap is :newline { Typed { ..it, gap: :space } } else { it })
+}
+
+fn is_at(phrase: [Typed], note: [Typed], start: Int) -> Bool {
+  if start + phrase.size > note.size { return false }
+  for i, wanted in as_read(phrase) {
+    if note[start + i].token != wanted.token { return false }
+    if i > 0 and note[start + i].begins_clause() != wanted.begins_clause() { return false }
   }
 
   true
@@ -35,7 +69,7 @@ fn is_at(row: Row, note: [Typed], start: Int) -> Bool {
 
 fn is_cancelled(row: Row, note: [Typed], start: Int) -> Bool {
   for at in reverse 0..start {
-    if note[at + 1].gap.ends_clause { return false }
+    if note[at + 1].begins_clause() { return false }
     if row.negations.has(note[at].token) { return true }
   }
 
@@ -50,11 +84,11 @@ fn expected_cells(rows: [Row], note: [Typed]) -> List<Text> {
     for start in 0..note.size {
       for length in reverse 1..4 {
         for row in rows {
-          if row.rank != rank or row.tokens.size != length or not is_at(row, note, start) {
+          if row.rank != rank or row.phrase.size != length or not is_at(row.phrase, note, start) {
             continue
           }
 
-          label = "{spaced(row.tokens)} [{row.code} rank {rank} word {start + 1}]"
+          label = "{shown(row.phrase)} [{row.code} rank {rank} word {start + 1}]"
           if is_cancelled(row, note, start) {
             cancelled.push(label)
           } else {
@@ -73,49 +107,95 @@ fn expected_cells(rows: [Row], note: [Typed]) -> List<Text> {
 fn actual_rows(rows: [Row], notes: [List<Typed>]) -> List<List<Text>> {
   var table_file = "phrase,code,rank,negations\n", notes_file = "id,note\n"
   for row in rows {
-    table_file.add("{spaced(row.tokens)},{row.code},{row.rank},{spaced(row.negations)}\n")
+    negations = row.negations.map(token => token.text).join(" ")
+    table_file.add("\"{written(row.phrase)}\",{row.code},{row.rank},{negations}\n")
   }
 
-  for id, note in notes {
-    pieces = note.map(
-      it => "{it.gap.text}{if it.in_capitals { it.token.name.upper_ascii() } else { it.token.name }}"
-    )
-    notes_file.add("{id},\"{pieces.join("")}\"\n")
-  }
-
+  for id, note in notes { notes_file.add("{id},\"{written(note)}\"\n") }
   csv.rows(report.code_notes(Finder(phrase_table.read(table_file)), notes_file), ',').split_off(1)
 }
 
-fn draw_tokens(edit rng: random.Rng, count: Int) -> List<Token> {
+fn draw_tokens(edit rng: random.Rng, from: [Token], count: Int) -> List<Token> {
   var tokens = List<Token>()
-  for _ in 0..count { tokens.push(Token.all[rng.below(Token.all.size)]) }
+  for _ in 0..count { tokens.push(from[rng.below(from.size)]) }
   tokens
 }
 
+// Half of the gaps are spaces, so that clauses are long enough for a negation to matter.
+fn draw_words(edit rng: random.Rng, from: [Token], count: Int) -> List<Typed> {
+  var all = List<Typed>()
+  for token in draw_tokens(edit rng, from, count) {
+    gap: Gap = if rng.below(2) == 0 { :space } else { Gap.all[rng.below(Gap.all.size)] }
+    all.push(Typed { gap, token, in_capitals: rng.below(4) == 0 })
+  }
+
+  all
+}
+
 // Draws up to 40 different phrases of one to three words, with only three ranks so that many tie.
-fn draw_table(edit rng: random.Rng) -> List<Row> {
+fn draw_table(edit rng: random.Rng, from: [Token]) -> List<Row> {
   var rows = List<Row>()
   for number in 0..rng.below(41) {
     length = 1 + rng.below(3)
-    tokens = draw_tokens(edit rng, length)
+    phrase = draw_words(edit rng, from, length)
     negation_count = rng.below(3)
-    negations = draw_tokens(edit rng, negation_count)
-    if rows.any(row => row.tokens == tokens) { continue }
-    rows.push(Row { tokens, code: "C{number}", rank: rng.below(3), negations })
+    negations = draw_tokens(edit rng, from, negation_count)
+    if rows.any(row => row.phrase.size == length and is_at(row.phrase, as_read(phrase), 0)) {
+      continue
+    }
+
+    rows.push(Row { phrase, code: "C{number}", rank: rng.below(3), negations })
   }
 
   rows
 }
 
+// A table and ten notes, all made of the same five tokens at most, so that long phrases match too.
+fn draw_day(edit rng: random.Rng) -> (List<Row>, List<List<Typed>>) {
+  tokens = draw_tokens(edit rng, Token.all, 5)
+  var notes = List<List<Typed>>()
+  for length in 0..10 { notes.push(draw_words(edit rng, tokens, length)) }
+  (draw_table(edit rng, tokens), notes)
+}
+
 test "the report matches the model, in any order of the table's rows" (
   seed: u64,
-  notes: List<List<Typed>>,
+  other_notes: List<List<Typed>>,
 ) {
   var rng = random.new(seed)
-  var rows = draw_table(edit rng), expected = List<List<Text>>()
+  (drawn_rows, drawn_notes) = draw_day(edit rng)
+  notes = drawn_notes + other_notes
+  var rows = drawn_rows, expected = List<List<Text>>()
   for id, note in notes { expected.push(["{id}"] + expected_cells(rows, note)) }
 
   expect actual_rows(rows, notes) == expected
   rng.shuffle(edit rows)
   expect actual_rows(rows, notes) == expected
+}
+
+// The comparison above would still pass if its draws stopped reaching the cases that it's for.
+test "the drawn notes have each hard kind of phrase, both standing and cancelled" {
+  want_cancelled = each(false, true)
+  var rng = random.new(1), found = List<List<Typed>>()
+  for _ in 0..50 {
+    (rows, notes) = draw_day(edit rng)
+    for note in notes {
+      for start in 0..note.size {
+        found.extend(
+          rows
+            .filter(row => is_at(row.phrase, note, start))
+            .filter(row => is_cancelled(row, note, start) == want_cancelled)
+            .map(row => row.phrase)
+        )
+      }
+    }
+  }
+
+  for token in Token.all {
+    expect found.any(phrase => phrase.any(it => it.token == token))
+  }
+
+  expect found.any(phrase => as_read(phrase[1..]).any(it => it.gap.ends_clause))
+  expect found.any(phrase => phrase[1..].any(it => it.token is :but and not it.gap.ends_clause))
+  expect found.any(phrase => phrase.size == 3)
 }

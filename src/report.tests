@@ -35,4 +35,10 @@ test "a negation doesn't reach into the next note" {
   expect report_on("1,no\n2,leak\n") == "{header}1,,,,\n2,LEAK,leak [LEAK rank 99 word 1],,\n"
 }
 
+test "a line break is spacing in the table, but ends a clause in a note" {
+  finder = Finder(phrase_table.read("phrase,code,rank,negations\n\"gate\nlocked\",GATE,1,\n"))
+  expect code_notes(finder, "id,note\n1,gate locked\n2,\"gate\nlocked\"\n")
+    == "{header}1,GATE,gate locked [GATE rank 1 word 1],,\n2,,,,\n"
+}
+
 test "a day with no notes has just the header" { expect report_on("") == header }
