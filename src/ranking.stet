@@ -11,9 +11,21 @@ pub spec fn beats(a: Occurrence, b: Occurrence) -> Bool {
   a.phrase.rank > b.phrase.rank or (a.phrase.rank == b.phrase.rank and a.start < b.start)
 }
 
+// Nothing in the list comes after one that it beats. Where the spec leaves a tie, the longer phrase
+// comes first.
+pub spec fn is_in_order(all: [Occurrence]) -> Bool {
+  every later in 0..all.size {
+    every earlier in 0..later {
+      not beats(all[later], all[earlier])
+        and (beats(all[earlier], all[later]) or all[later].end <= all[earlier].end)
+    }
+  }
+}
+
 // Puts the occurrence that decides first, and the others after it in order of precedence.
 pub fn ranked(take occurrences: List<Occurrence>) -> List<Occurrence> {
   claim is_permutation(result, old occurrences)
+  claim is_in_order(result)
   claim every other in result { not beats(other, result[0]) }
 
   // Where the spec leaves a tie, the longer phrase wins.
@@ -38,4 +50,22 @@ pub fn precedes(a: Occurrence, b: Occurrence) -> Bool {
 pub proof fn order_is_ignored(a: List<Occurrence>, b: List<Occurrence>) {
   require is_permutation(a, b), not a.is_empty()
   claim ranked(a)[0].phrase.code == ranked(b)[0].phrase.code
+}
+
+// No two of the occurrences cover the same words, as is so for the phrases of one table.
+pub spec fn has_one_per_place(all: [Occurrence]) -> Bool {
+  every a in all {
+    every b in all {
+      if a.start == b.start and a.end == b.end { a == b }
+    }
+  }
+}
+
+// Not just the first place, but the whole order, is the same however the list was given.
+pub proof fn has_one_order(a: List<Occurrence>, b: List<Occurrence>) {
+  require is_permutation(a, b), has_one_per_place(a)
+  claim ranked(a) == ranked(b)
+
+  permutation_has_same_items(ranked(b), a)
+  permutation_sorted(ranked(a), ranked(b), (x, y) => precedes(x, y))
 }

@@ -1,3 +1,5 @@
+import random
+
 fn occurrence(code: Str, rank: Int, start: Size, end: Size) -> Occurrence {
   Occurrence { phrase: Phrase { text: code, code, rank }, start, end }
 }
@@ -20,4 +22,19 @@ test "between equal ranks the earlier start wins, even if it ends later" {
 
 test "between equal ranks and starts the longer phrase wins" {
   expect_wins(occurrence("B", 1, 0, 2), occurrence("A", 1, 0, 1))
+}
+
+test "the whole list is in order of precedence, however it's shuffled" (seed: u64) {
+  in_order = [
+    occurrence("F", 3, 5, 6),
+    occurrence("E", 2, 0, 1),
+    occurrence("D", 2, 1, 4),
+    occurrence("C", 2, 1, 2),
+    occurrence("B", 2, 2, 5),
+    occurrence("A", -1, 0, 9),
+  ]
+
+  var rng = random.new(seed), shuffled = copy in_order[..]
+  rng.shuffle(edit shuffled)
+  expect ranked(shuffled) == in_order[..]
 }

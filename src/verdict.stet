@@ -37,6 +37,11 @@ pub fn decide(words: [Word], found: [Occurrence]) -> Verdict {
   claim every each in result.standing { not is_negated(words, each) }
   claim every each in result.cancelled { is_negated(words, each) }
 
+  // Each list is in order of precedence, all the way down.
+  claim ranking.is_in_order(result.standing) and ranking.is_in_order(result.cancelled)
+  claim result.standing == ranking.ranked(found.filter(each => not is_negated(words, each)))
+  claim result.cancelled == ranking.ranked(found.filter(each => is_negated(words, each)))
+
   clauses = Clauses(words)
   Verdict {
     standing: ranking.ranked(found.filter(each => not clauses.cancels(each))),
@@ -51,6 +56,26 @@ pub proof fn order_is_ignored(words: [Word], a: [Occurrence], b: [Occurrence]) {
   require every each in b { each.start < words.size }
 
   claim decide(words, a).code() == decide(words, b).code()
+}
+
+// Nor does it change which phrases are reported, or their order.
+pub proof fn has_one_verdict(words: [Word], a: [Occurrence], b: [Occurrence]) {
+  require is_permutation(a, b), ranking.has_one_per_place(a)
+  require every each in a { each.start < words.size }
+  require every each in b { each.start < words.size }
+
+  claim decide(words, a) == decide(words, b)
+
+  permutation_filter(a, b, each => is_negated(words, each))
+  permutation_filter(a, b, each => not is_negated(words, each))
+  ranking.has_one_order(
+    a.filter(each => is_negated(words, each)),
+    b.filter(each => is_negated(words, each)),
+  )
+  ranking.has_one_order(
+    a.filter(each => not is_negated(words, each)),
+    b.filter(each => not is_negated(words, each)),
+  )
 }
 
 // Ruling something out, as in "no leak", neither gives a note a code nor takes its code away,
