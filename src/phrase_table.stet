@@ -6,13 +6,18 @@ import ./sheet { Mistake }
 import ./words
 
 pub fn read(file: [u8]) -> List<Phrase> {
+  claim if succeeds { search.is_usable(result) }
+
   var phrases = List<Phrase>(), line_by_key = Map<Text, Int>()
   sheet.each_row(file, ["phrase", "code", "rank", "negations"], (line, cells) => {
+    invariant search.is_usable(phrases)
+    invariant every phrase in phrases { line_by_key.has(search.key_of(phrase)) }
+
     // A spreadsheet saves a blank row as a row of empty cells.
     if cells.all(cell => cell.is_blank()) { return }
 
     phrase = read_row(line, cells)
-    key = search.key(words.split(phrase.text))
+    key = search.key_of(phrase)
     if line_by_key.get(key) is some(first) {
       fail Mistake { line, message: "the phrase \"{phrase.text}\" is already on line {first}" }
     }
@@ -25,6 +30,8 @@ pub fn read(file: [u8]) -> List<Phrase> {
 }
 
 fn read_row(line: Int, cells: [Text]) -> Phrase {
+  claim if succeeds { words.split(result.text).size > 0 }
+
   text = unicode.words(cells[0]).join(" ")
   if words.split(text).is_empty() { fail Mistake { line, message: "the phrase has no words" } }
 

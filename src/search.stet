@@ -7,10 +7,24 @@ import ./words { Word }
 pub type Finder { entries: List<Entry>, needles: Needles }
 type Entry { phrase: Phrase, word_count: Size }
 
-// Every phrase needs at least one word, and no two may have the same `key`.
+// Every phrase has at least one word, and no two have the same `key`.
+pub spec fn is_usable(phrases: [Phrase]) -> Bool {
+  every i in 0..phrases.size {
+    words.split(phrases[i].text).size > 0
+      and every j in 0..i { key_of(phrases[j]) != key_of(phrases[i]) }
+  }
+}
+
+pub fn key_of(phrase: Phrase) -> Text { key(words.split(phrase.text)) }
+
 pub fn Finder.new(take phrases: List<Phrase>) -> Finder {
+  proved require is_usable(phrases)
+
   var entries = List<Entry>(), keys = List<Text>()
-  for phrase in take phrases {
+  for at, phrase in take phrases {
+    invariant keys.size == at
+      and every i in 0..at { keys[i] == key_of((old phrases)[i]) and keys[i].size > 0 }
+
     phrase_words = words.split(phrase.text)
     keys.push(key(phrase_words))
     entries.push(Entry { phrase, word_count: phrase_words.size })
@@ -37,6 +51,8 @@ pub fn key(phrase_words: [Word]) -> Text { spell(phrase_words).text }
 type Spelling { text: Text, word_starts: List<Size> }
 
 fn spell(all: [Word]) -> Spelling {
+  claim result.text.size > 0
+
   var text = " ", word_starts = List<Size>()
   for at, word in all {
     if at > 0 and word.clause != all[at - 1].clause { text.add("| ") }
