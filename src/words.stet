@@ -6,10 +6,25 @@ import unicode
 // `clause`.
 pub data Word { text: Text, clause: Size }
 
+// The search marks words off with spaces and clauses with bars, so no word may have either.
+pub spec fn are_plain(all: [Word]) -> Bool {
+  every word in all {
+    word.text.size > 0 and every b in word.text.bytes { b != ' ' and b != '|' }
+  }
+}
+
+// The prover can't read Unicode's tables, so the build looks these two up.
+const marks_are_not_word_chars: Bool = not is_word_char(' ') and not is_word_char('|')
+
 pub fn split(text: Str) -> List<Word> {
+  claim are_plain(result)
+
+  prove marks_are_not_word_chars
   chars = normalize(text).char_list()
   var words = List<Word>(), clause = 0, gap_start = 0, at = 0
   while at < chars.size {
+    invariant are_plain(words)
+
     if not is_word_char(chars[at]) {
       at += 1
       continue
@@ -18,6 +33,9 @@ pub fn split(text: Str) -> List<Word> {
     start = at
     var word = ""
     while at < chars.size and (is_word_char(chars[at]) or joins(chars[start..], at - start)) {
+      invariant at >= start and (at == start or word.size > 0)
+      invariant every b in word.bytes { b != ' ' and b != '|' }
+
       word.push_char(chars[at])
       at += 1
     }
