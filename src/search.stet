@@ -1,6 +1,7 @@
 // Finds every place where a note has a phrase, including places that overlap.
 import ./needles { Needles }
 import ./ranking { Occurrence, Phrase }
+import ./spelling { spell }
 import ./words { Word }
 
 // `entries` is in the order of the needles.
@@ -34,32 +35,13 @@ pub fn Finder.new(take phrases: List<Phrase>) -> Finder {
 }
 
 pub fn Finder.find_all(self, note: [Word]) -> List<Occurrence> {
-  spelling = spell(note)
-  @needles.find_all(spelling.text).map(found => {
+  spelled = spell(note)
+  @needles.find_all(spelled.text).map(found => {
     entry = @entries[found.index]
-    start = spelling.word_starts.partition_point(word_start => word_start < found.start)
+    start = spelled.word_starts.partition_point(word_start => word_start < found.start)
     Occurrence { phrase: entry.phrase, start, end: start + entry.word_count }
   })
 }
 
 // Two phrases match in just the same places if they have the same key.
 pub fn key(phrase_words: [Word]) -> Text { spell(phrase_words).text }
-
-// Words written out for the searcher, as in " dog loose | gate locked ". The spaces keep "est" from
-// matching inside "west", and the bars keep "loose gate" from matching across two clauses.
-// `word_starts` has the offset of the space that comes before each word.
-type Spelling { text: Text, word_starts: List<Size> }
-
-fn spell(all: [Word]) -> Spelling {
-  claim result.text.size > 0
-
-  var text = " ", word_starts = List<Size>()
-  for at, word in all {
-    if at > 0 and word.clause != all[at - 1].clause { text.add("| ") }
-    word_starts.push(text.size - 1)
-    text.add(word.text)
-    text.push(' ')
-  }
-
-  Spelling { text, word_starts }
-}

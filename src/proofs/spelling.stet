@@ -1,0 +1,129 @@
+// Why searching a spelled note for a spelled phrase finds just the places where their words match.
+part of spelling
+
+pub proof fn starts_rise(it: Spelling, all: [Word]) {
+  require spells(it, all)
+  claim every j in 0..all.size {
+    every i in 0..j { it.word_starts[i] < it.word_starts[j] }
+  }
+
+  prove every j in 0..all.size {
+    every i in 0..j { it.word_starts[i] < it.word_starts[j] }
+  } by {
+    prove has_word(all, it.text, it.word_starts, j)
+  }
+}
+
+// Returns the word that begins after the space at `offset`, which is among the first `count`.
+spec fn word_after(it: Spelling, all: [Word], offset: Int, count: Int) -> Int {
+  require spells(it, all), are_plain(all), 0 <= count <= all.size
+  require 0 <= offset < end_of(all, it.word_starts, count), offset + 1 < it.text.size
+  require it.text[offset] == ' ', it.text[offset + 1] != '|'
+  claim 0 <= result < count and it.word_starts[result] == offset
+  decreases count
+
+  prove has_word(all, it.text, it.word_starts, count - 1)
+
+  if offset < end_of(all, it.word_starts, count - 1) {
+    word_after(it, all, offset, count - 1)
+  } else {
+    count - 1
+  }
+}
+
+// Two words that have no spaces are equal if each is followed by one, from the same place.
+proof fn same_word(text: [u8], at: Int, a: [u8], b: [u8]) {
+  require appears_at(text, a, at), at + a.size < text.size, text[at + a.size] == ' '
+  require appears_at(text, b, at), at + b.size < text.size, text[at + b.size] == ' '
+  require every byte in a { byte != ' ' }, every byte in b { byte != ' ' }
+  claim a == b
+}
+
+// If the bytes match from a word's start, so do the first `count` words.
+proof fn words_match(
+  key: Spelling,
+  phrase: [Word],
+  it: Spelling,
+  note: [Word],
+  start: Int,
+  count: Int,
+) {
+  require spells(key, phrase), are_plain(phrase), spells(it, note), are_plain(note)
+  require 0 <= start < note.size, appears_at(it.text, key.text, it.word_starts[start])
+  require 1 <= count <= phrase.size
+  claim is_at(phrase[..count], note, start)
+  claim it.word_starts[start + count - 1] == it.word_starts[start] + key.word_starts[count - 1]
+  decreases count
+
+  i = count - 1
+  offset = it.word_starts[start]
+  prove has_word(phrase, key.text, key.word_starts, i)
+  if i > 0 {
+    words_match(key, phrase, it, note, start, i)
+    prove note[start + i - 1].text == phrase[i - 1].text
+    before = end_of(phrase, key.word_starts, i)
+    prove end_of(note, it.word_starts, start + i) == offset + before
+    prove start + i < note.size
+    prove has_word(note, it.text, it.word_starts, start + i)
+    prove it.text[offset + before + 1] == key.text[before + 1]
+    prove (key.text[before + 1] == '|') == follows_break(phrase, i)
+    prove (it.text[offset + before + 1] == '|') == follows_break(note, start + i)
+  }
+
+  prove has_word(note, it.text, it.word_starts, start + i)
+  prove it.word_starts[start + i] == offset + key.word_starts[i]
+  same_word(it.text, it.word_starts[start + i] + 1, note[start + i].text, phrase[i].text)
+}
+
+// If the words match, so do the bytes of the first `count` of them.
+proof fn bytes_match(
+  key: Spelling,
+  phrase: [Word],
+  it: Spelling,
+  note: [Word],
+  start: Int,
+  count: Int,
+) {
+  require spells(key, phrase), spells(it, note), is_at(phrase, note, start)
+  require 1 <= count <= phrase.size
+  claim it.word_starts[start + count - 1] == it.word_starts[start] + key.word_starts[count - 1]
+  claim every k in 0..=end_of(phrase, key.word_starts, count) {
+    it.word_starts[start] + k < it.text.size
+      and k < key.text.size
+      and it.text[it.word_starts[start] + k] == key.text[k]
+  }
+
+  decreases count
+
+  i = count - 1
+  prove has_word(phrase, key.text, key.word_starts, i)
+  prove has_word(note, it.text, it.word_starts, start + i)
+  prove note[start + i].text == phrase[i].text
+  if i > 0 {
+    bytes_match(key, phrase, it, note, start, i)
+    prove note[start + i - 1].text == phrase[i - 1].text
+    prove follows_break(note, start + i) == follows_break(phrase, i)
+  }
+}
+
+pub proof fn match_is_real(key: Spelling, phrase: [Word], it: Spelling, note: [Word], offset: Int) {
+  require spells(key, phrase), are_plain(phrase), phrase.size > 0, spells(it, note), are_plain(note)
+  require appears_at(it.text, key.text, offset)
+  claim any start in 0..note.size {
+    it.word_starts[start] == offset and is_at(phrase, note, start)
+  }
+
+  prove has_word(phrase, key.text, key.word_starts, 0)
+  prove it.text[offset] == key.text[0] and it.text[offset + 1] == key.text[1]
+  prove key.text[1] == phrase[0].text[0]
+
+  start = word_after(it, note, offset, note.size)
+  words_match(key, phrase, it, note, start, phrase.size)
+}
+
+pub proof fn match_is_seen(key: Spelling, phrase: [Word], it: Spelling, note: [Word], start: Int) {
+  require spells(key, phrase), phrase.size > 0, spells(it, note), is_at(phrase, note, start)
+  claim appears_at(it.text, key.text, it.word_starts[start])
+
+  bytes_match(key, phrase, it, note, start, phrase.size)
+}
