@@ -1,14 +1,29 @@
 // Finds every place where a note has a phrase, including places that overlap.
+import extra/multi_search { Match }
 import ./needles { Needles }
 import ./ranking { Occurrence, Phrase }
-import ./spelling { spell }
-import ./words { Word }
+import ./spelling { Spelling, is_at, spell, spells }
+import ./words { Word, are_plain }
 
 // `entries` is in the order of the needles.
-pub type Finder { entries: List<Entry>, needles: Needles }
-type Entry { phrase: Phrase, word_count: Size }
+pub type Finder { pub readonly entries: List<Entry>, needles: Needles }
+  claim @needles.all.size == @entries.size
+  claim every i, entry in @entries { entry.words.size > 0 and @needles.all[i] == entry.key.text }
 
-// Every phrase has at least one word, and no two have the same `key`.
+// A row of the table, with its phrase's words.
+pub type Entry { pub readonly phrase: Phrase, pub readonly words: List<Word>, key: Spelling }
+  claim @words == words.split(@phrase.text)
+  claim are_plain(@words) and spells(@key, @words)
+
+fn Entry.new(take phrase: Phrase) -> Entry {
+  phrase_words = words.split(phrase.text)
+  Entry { phrase, key: spell(phrase_words), words: phrase_words }
+}
+
+// Two phrases match in just the same places if they have the same key.
+pub fn key_of(phrase: Phrase) -> Text { spell(words.split(phrase.text)).text }
+
+// Every phrase has at least one word, and no two have the same key.
 pub spec fn is_usable(phrases: [Phrase]) -> Bool {
   every i in 0..phrases.size {
     words.split(phrases[i].text).size > 0
@@ -16,32 +31,87 @@ pub spec fn is_usable(phrases: [Phrase]) -> Bool {
   }
 }
 
-pub fn key_of(phrase: Phrase) -> Text { key(words.split(phrase.text)) }
+// What it means for a note to have one of a table's phrases.
+pub spec fn occurs(entries: [Entry], note: [Word], it: Occurrence) -> Bool {
+  any entry in entries { is_place_of(entry, note, it) }
+}
+
+pub spec fn is_place_of(entry: Entry, note: [Word], it: Occurrence) -> Bool {
+  it.phrase == entry.phrase
+    and is_at(entry.words, note, it.start)
+    and it.end == it.start + entry.words.size
+}
 
 pub fn Finder.new(take phrases: List<Phrase>) -> Finder {
   proved require is_usable(phrases)
+  claim if succeeds { result.entries.map(entry => entry.phrase) == old phrases }
 
-  var entries = List<Entry>(), keys = List<Text>()
+  var entries = List<Entry>()
   for at, phrase in take phrases {
-    invariant keys.size == at
-      and every i in 0..at { keys[i] == key_of((old phrases)[i]) and keys[i].size > 0 }
+    invariant entries.size == at and every i, entry in entries {
+      entry.phrase == (old phrases)[i]
+        and entry.words.size > 0
+        and entry.key.text == key_of((old phrases)[i])
+    }
 
-    phrase_words = words.split(phrase.text)
-    keys.push(key(phrase_words))
-    entries.push(Entry { phrase, word_count: phrase_words.size })
+    entries.push(Entry(phrase))
   }
 
+  keys: List<Text> = entries.map(entry => copy entry.key.text)
   Finder { entries, needles: Needles(keys) }
 }
 
 pub fn Finder.find_all(self, note: [Word]) -> List<Occurrence> {
+  proved require are_plain(note)
+
+  // Every phrase in the note is found, at each of its places, and nothing else is.
+  claim every it in result { occurs(@entries, note, it) and it.start < note.size }
+  claim every it: Occurrence {
+    if occurs(@entries, note, it) { result.has(it) }
+  }
+
+  // Nothing is found twice, and no two phrases cover the same words.
+  claim every j in 0..result.size {
+    every i in 0..j {
+      result[i].start != result[j].start or result[i].end != result[j].end
+    }
+  }
+
   spelled = spell(note)
-  @needles.find_all(spelled.text).map(found => {
-    entry = @entries[found.index]
-    start = spelled.word_starts.partition_point(word_start => word_start < found.start)
-    Occurrence { phrase: entry.phrase, start, end: start + entry.word_count }
-  })
+  matches = @needles.find_all(spelled.text)
+  found = matches.map(it => locate(@entries[it.index], note, spelled, it.start))
+  prove every index, entry in @entries {
+    every start in 0..note.size {
+      if is_at(entry.words, note, start) {
+        any it in found { it.start == start and is_place_of(entry, note, it) }
+      }
+    }
+  } by {
+    spelling.match_is_seen(entry.key, entry.words, spelled, note, start)
+    offset = spelled.word_starts[start]
+    wanted = Match { start: offset, end: offset + entry.key.text.size, index }
+    prove needles.is_match(@needles.all, spelled.text, wanted)
+    at = matches.find(wanted) else 0
+    spelling.starts_rise(spelled, note)
+    prove found[at].start == start and is_place_of(entry, note, found[at])
+  }
+
+  found
 }
 
-// Two phrases match in just the same places if they have the same key.
-pub fn key(phrase_words: [Word]) -> Text { spell(phrase_words).text }
+// Turns the offset at which a phrase's key was found into the words that the phrase covers.
+fn locate(entry: Entry, note: [Word], spelled: Spelling, offset: Int) -> Occurrence {
+  proved require entry.words.size > 0, are_plain(note), spells(spelled, note)
+  proved require appears_at(spelled.text, entry.key.text, offset)
+  claim is_place_of(entry, note, result) and spelled.word_starts[result.start] == offset
+  claim offset + entry.key.text.size == spelling.end_of(note, spelled.word_starts, result.end) + 1
+
+  proof spelling.starts_rise(spelled, note)
+  proof spelling.match_is_real(entry.key, entry.words, spelled, note, offset)
+  start = spelled.word_starts.partition_point(word_start => word_start < offset)
+  prove every at in 0..note.size {
+    if spelled.word_starts[at] == offset { at == start }
+  }
+
+  Occurrence { phrase: entry.phrase, start, end: start + entry.words.size }
+}

@@ -42,7 +42,7 @@ pub spec fn spells(it: Spelling, all: [Word]) -> Bool {
 }
 
 // The offset of the space that follows the first `count` words.
-spec fn end_of(all: [Word], starts: [Size], count: Int) -> Int {
+pub spec fn end_of(all: [Word], starts: [Size], count: Int) -> Int {
   if 0 < count <= min(all.size, starts.size) {
     starts[count - 1] + 1 + all[count - 1].text.size
   } else {

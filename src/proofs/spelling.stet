@@ -110,7 +110,9 @@ pub proof fn match_is_real(key: Spelling, phrase: [Word], it: Spelling, note: [W
   require spells(key, phrase), are_plain(phrase), phrase.size > 0, spells(it, note), are_plain(note)
   require appears_at(it.text, key.text, offset)
   claim any start in 0..note.size {
-    it.word_starts[start] == offset and is_at(phrase, note, start)
+    it.word_starts[start] == offset
+      and is_at(phrase, note, start)
+      and end_of(note, it.word_starts, start + phrase.size) + 1 == offset + key.text.size
   }
 
   prove has_word(phrase, key.text, key.word_starts, 0)
