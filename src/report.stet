@@ -1,17 +1,16 @@
 // Codes a day's notes, and writes the report as CSV.
 import csv
+import ./coding
 import ./ranking { Occurrence }
 import ./search { Finder }
 import ./sheet
 import ./verdict { Verdict }
-import ./words
 
 pub fn code_notes(finder: Finder, notes: [u8]) -> Text {
   var report = csv.Writer.for_programs(',', line_ending: :lf)
   report.write_row(["id", "code", "decided_by", "overruled", "cancelled"])
   sheet.each_row(notes, ["id", "note"], (_, cells) => {
-    note = words.split(cells[1])
-    report.write_row(row(cells[0], verdict.decide(note, finder.find_all(note))))
+    report.write_row(row(cells[0], coding.judge(finder, cells[1])))
   })
 
   report.take_text()

@@ -42,9 +42,11 @@ pub spec fn is_place_of(entry: Entry, note: [Word], it: Occurrence) -> Bool {
     and it.end == it.start + entry.words.size
 }
 
+pub spec fn Finder.phrases(self) -> [Phrase] { @entries.map(entry => entry.phrase) }
+
 pub fn Finder.new(take phrases: List<Phrase>) -> Finder {
   proved require is_usable(phrases)
-  claim if succeeds { result.entries.map(entry => entry.phrase) == old phrases }
+  claim if succeeds { result.phrases() == old phrases }
 
   var entries = List<Entry>()
   for at, phrase in take phrases {
@@ -69,6 +71,8 @@ pub fn Finder.find_all(self, note: [Word]) -> List<Occurrence> {
   claim every it: Occurrence {
     if occurs(@entries, note, it) { result.has(it) }
   }
+
+  claim every it: Occurrence { result.count_of(it) == Int(occurs(@entries, note, it)) }
 
   // Nothing is found twice, and no two phrases cover the same words.
   claim every j in 0..result.size {

@@ -1,0 +1,74 @@
+// Codes one note from its text. The claims here are the spec's rules in full, from the table's
+// phrases to the code.
+import ./negation { is_negated }
+import ./ranking { Occurrence, beats }
+import ./search { Finder, occurs }
+import ./verdict { Verdict }
+import ./words { Word }
+
+// The note has this phrase of the table, and no negation cancels it.
+pub spec fn stands(finder: Finder, note: [Word], it: Occurrence) -> Bool {
+  occurs(finder.entries, note, it) and not is_negated(note, it)
+}
+
+pub fn judge(finder: Finder, text: Str) -> Verdict {
+  // The code is that of a phrase which stands, and which no other that stands can beat.
+  claim if result.code() is some(code) {
+    stands(finder, words.split(text), result.standing[0]) and code == result.standing[0].phrase.code
+  }
+
+  claim every other: Occurrence {
+    if stands(finder, words.split(text), other) {
+      result.code() is not none and not beats(other, result.standing[0])
+    }
+  }
+
+  // Each place where the note has a phrase is reported once, in the right list, and nothing else
+  // is.
+  claim every it: Occurrence {
+    result.standing.count_of(it) == Int(stands(finder, words.split(text), it))
+  }
+
+  claim every it: Occurrence {
+    note_words = words.split(text)
+    result.cancelled.count_of(it)
+      == Int(occurs(finder.entries, note_words, it) and is_negated(note_words, it))
+  }
+
+  claim ranking.is_in_order(result.standing) and ranking.is_in_order(result.cancelled)
+
+  note = words.split(text)
+  found = finder.find_all(note)
+  prove every it: Occurrence { found.count_of(it) == Int(occurs(finder.entries, note, it)) }
+  verdict.decide(note, found)
+}
+
+// Two tables that have the same rows, in any order, give a note the same code and the same report.
+pub proof fn row_order_is_ignored(a: Finder, b: Finder, text: Str) {
+  require is_permutation(a.phrases(), b.phrases())
+  claim judge(a, text) == judge(b, text)
+
+  note = words.split(text)
+  same_rows_occur(a, b, note)
+  same_rows_occur(b, a, note)
+  prove is_permutation(a.find_all(note), b.find_all(note))
+  verdict.has_one_verdict(note, a.find_all(note), b.find_all(note))
+}
+
+proof fn same_rows_occur(a: Finder, b: Finder, note: [Word]) {
+  require is_permutation(a.phrases(), b.phrases())
+  claim every it: Occurrence {
+    if occurs(a.entries, note, it) { occurs(b.entries, note, it) }
+  }
+
+  permutation_has_same_items(a.phrases(), b.phrases())
+  prove every i in 0..a.entries.size {
+    any other in b.entries {
+      other.phrase == a.entries[i].phrase and other.words == a.entries[i].words
+    }
+  } by {
+    prove b.phrases().has(a.phrases()[i])
+    j = b.phrases().find(a.phrases()[i]) else 0
+    prove b.entries[j].phrase == a.entries[i].phrase
+  }
+}
