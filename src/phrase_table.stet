@@ -2,20 +2,22 @@
 import unicode
 import ./ranking { Phrase }
 import ./search
-import ./sheet { Mistake }
+import ./sheet { Mistake, Sheet }
 import ./words
 
 pub fn read(file: [u8]) -> List<Phrase> {
   claim if succeeds { search.is_usable(result) }
 
   var phrases = List<Phrase>(), line_by_key = Map<Text, Int>()
-  sheet.each_row(file, ["phrase", "code", "rank", "negations"], (line, cells) => {
+  var input = Sheet(file, ["phrase", "code", "rank", "negations"])
+  while input.next() is some(cells) {
     invariant search.is_usable(phrases)
     invariant every phrase in phrases { line_by_key.has(search.key_of(phrase)) }
 
     // A spreadsheet saves a blank row as a row of empty cells.
-    if cells.all(cell => cell.is_blank()) { return }
+    if cells.all(cell => cell.is_blank()) { continue }
 
+    line = input.line()
     phrase = read_row(line, cells)
     key = search.key_of(phrase)
     if line_by_key.get(key) is some(first) {
@@ -24,7 +26,7 @@ pub fn read(file: [u8]) -> List<Phrase> {
 
     line_by_key[key] = line
     phrases.push(phrase)
-  })
+  }
 
   phrases
 }

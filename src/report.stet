@@ -3,15 +3,16 @@ import csv
 import ./coding
 import ./ranking { Occurrence }
 import ./search { Finder }
-import ./sheet
+import ./sheet { Sheet }
 import ./verdict { Verdict }
 
 pub fn code_notes(finder: Finder, notes: [u8]) -> Text {
   var report = csv.Writer.for_programs(',', line_ending: :lf)
   report.write_row(["id", "code", "decided_by", "overruled", "cancelled"])
-  sheet.each_row(notes, ["id", "note"], (_, cells) => {
+  var input = Sheet(notes, ["id", "note"])
+  while input.next() is some(cells) {
     report.write_row(row(cells[0], coding.judge(finder, cells[1])))
-  })
+  }
 
   report.take_text()
 }

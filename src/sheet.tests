@@ -1,6 +1,6 @@
 fn rows_of(file: [u8]) -> List<Text> {
-  var rows = List<Text>()
-  each_row(file, ["id", "note"], (line, cells) => rows.push("{line}: {cells.join("/")}"))
+  var rows = List<Text>(), input = Sheet(file, ["id", "note"])
+  while input.next() is some(cells) { rows.push("{input.line()}: {cells.join("/")}") }
   rows
 }
 
