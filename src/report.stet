@@ -1,25 +1,55 @@
 // Codes a day's notes, and writes the report as CSV.
 import csv
 import ./coding
+import ./output { Output, as_bytes }
 import ./ranking { Occurrence }
 import ./search { Finder }
 import ./sheet { Sheet }
 import ./verdict { Verdict }
 
+const headings: List<Text> = ["id", "code", "decided_by", "overruled", "cancelled"]
+
 pub fn code_notes(finder: Finder, notes: [u8]) -> Text {
-  var report = csv.Writer.for_programs(',', line_ending: :lf)
-  report.write_row(["id", "code", "decided_by", "overruled", "cancelled"])
-  var input = Sheet(notes, ["id", "note"])
-  while input.next() is some(cells) {
-    report.write_row(row(cells[0], coding.judge(finder, cells[1])))
+  spec given = sheet.rows_in(notes, ["id", "note"])
+
+  // Read back as CSV, the report has its header and then one row for each note, in order.
+  claim if succeeds { csv.table_of(result, ',').size == 1 + given.size }
+  claim if succeeds { csv.table_of(result, ',')[0] == as_bytes(headings) }
+
+  // Each row is made from just the table, and that note's own id and text.
+  claim if succeeds {
+    every at in 0..given.size {
+      any id: Text, text: Text {
+        given[at] == [id.bytes, text.bytes]
+          and csv.table_of(result, ',')[at + 1] == as_bytes(row(id, coding.judge(finder, text)))
+      }
+    }
   }
 
-  report.take_text()
+  var input = Sheet(notes, ["id", "note"]), report = Output()
+  report.add(headings)
+  while input.next() is some(cells) {
+    spec done = report.rows.size - 1
+
+    invariant 0 <= done <= given.size and input.remaining() == given[done..]
+    invariant report.rows[0] == headings
+    invariant every at in 0..done {
+      any id: Text, text: Text {
+        given[at] == [id.bytes, text.bytes]
+          and report.rows[at + 1] == row(id, coding.judge(finder, text))
+      }
+    }
+
+    report.add(row(cells[0], coding.judge(finder, cells[1])))
+  }
+
+  report.into_text()
 }
 
 fn row(id: Str, decided: Verdict) -> List<Text> {
   // Billing reads the first two cells.
   claim result[0] == id and result[1] == (decided.code() else "")
+  claim result.size == 5
 
   cancelled = describe(decided.cancelled)
   code = decided.code() else return [id, "", "", "", cancelled]
