@@ -31,6 +31,10 @@ fn located(file_name: Str, mistake: Mistake) -> Failure {
 }
 
 fn load_table(file: cli.File) -> Finder {
+  claim if succeeds {
+    any phrase_table.read(_) returned phrases { result.phrases() == phrases }
+  }
+
   contents = read_file(file.path())
   phrases = phrase_table.read(contents) catch e { fail located(file.text(), e) }
   Finder(phrases) catch _ {
@@ -39,6 +43,18 @@ fn load_table(file: cli.File) -> Finder {
 }
 
 fn run(options: Options) {
+  // What's printed is the whole report for these notes and this table, and nothing else.
+  claim if succeeds {
+    any report.code_notes(used, notes_read) returned coded {
+      io.printed() == coded
+        and (any load_table(_) returned loaded { identical(loaded, used) })
+        and (last read_file returned contents and contents == notes_read)
+    }
+  }
+
+  // A mistake in either file, or a file that can't be read, leaves no rows at all.
+  claim if fails :bad_input(_) | :read_failed(_) { io.printed() == "" }
+
   finder = load_table(options.phrases)
   notes_file = options.notes?.file()
   notes = read_file(notes_file?.path())
@@ -59,6 +75,10 @@ fn report_error(exit_code: u8, message: Str) -> u8 {
 }
 
 fn main() -> u8 {
+  // Billing can trust an exit code of 0, and tell lost output from a mistake in a file.
+  claim if run failed _ { result != 0 }
+  claim if run failed :write_failed(_) { result == 3 }
+
   options = cli.read<Options>("notecode") catch e { return cli.report(e) }
   run(options) catch failure {
     return match failure {
