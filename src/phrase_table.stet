@@ -5,13 +5,35 @@ import ./search
 import ./sheet { Mistake, Sheet }
 import ./words
 
+const columns: List<Text> = ["phrase", "code", "rank", "negations"]
+
+spec fn is_filled(cells: [List<u8>]) -> Bool {
+  not every cell in cells {
+    every c in utf8_chars(cell) { is_blank_char(c) }
+  }
+}
+
 pub fn read(file: [u8]) -> List<Phrase> {
+  spec given = sheet.rows_in(file, columns)
+
   claim if succeeds { search.is_usable(result) }
 
+  // No row is dropped but a blank one, and no phrase is made up.
+  claim if succeeds { result.size == given.count(cells => is_filled(cells)) }
+
+  // In the report, an empty code can only mean that a note has none.
+  claim if succeeds {
+    every phrase in result { not phrase.code.is_empty() }
+  }
+
   var phrases = List<Phrase>(), line_by_key = Map<Text, Int>()
-  var input = Sheet(file, ["phrase", "code", "rank", "negations"])
+  var input = Sheet(file, columns)
   while input.next() is some(cells) {
-    invariant search.is_usable(phrases)
+    spec done = given.size - input.remaining().size
+
+    invariant 0 <= done and input.remaining() == given[done..]
+    invariant phrases.size == given[..done].count(each => is_filled(each))
+    invariant search.is_usable(phrases) and every phrase in phrases { not phrase.code.is_empty() }
     invariant every phrase in phrases { line_by_key.has(search.key_of(phrase)) }
 
     // A spreadsheet saves a blank row as a row of empty cells.
@@ -32,7 +54,9 @@ pub fn read(file: [u8]) -> List<Phrase> {
 }
 
 fn read_row(line: Int, cells: [Text]) -> Phrase {
-  claim if succeeds { words.split(result.text).size > 0 }
+  claim if succeeds {
+    words.split(result.text).size > 0 and not result.code.is_empty()
+  }
 
   text = unicode.words(cells[0]).join(" ")
   if words.split(text).is_empty() { fail Mistake { line, message: "the phrase has no words" } }
