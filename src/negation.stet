@@ -16,10 +16,14 @@ pub type Clauses { pub readonly words: List<Word>, first_at: Map<Word, Size> }
   claim every word, at in @first_at { at < @words.size and @words[at] == word }
   claim every at, word in @words { @first_at.get(word) is some(first) and first <= at }
 
+// Room for this many words saves regrowing the map for all but a very long note.
+const usual_words = 64
+
 pub fn Clauses.new(take words: List<Word>) -> Clauses {
   claim result.words == old words
 
   var first_at = Map<Word, Size>()
+  first_at.reserve(min(words.size, usual_words))
   for at, word in words {
     invariant every seen, first in first_at { first < at and words[first] == seen }
 

@@ -25,6 +25,8 @@ pub fn spell(all: [Word]) -> Spelling {
   claim spells(result, all)
 
   var text = " ", word_starts = List<Size>()
+  text.reserve(all.sum(word => word.text.size + " | ".size))
+  word_starts.reserve(all.size)
   for at, word in all {
     invariant word_starts.size == at and is_laid_out(all, text, word_starts)
 
