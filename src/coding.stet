@@ -39,7 +39,6 @@ pub fn judge(finder: Finder, text: Str) -> Verdict {
 
   note = words.split(text)
   found = finder.find_all(note)
-  prove every it: Occurrence { found.count_of(it) == Int(occurs(finder.entries, note, it)) }
   verdict.decide(note, found)
 }
 
@@ -51,7 +50,6 @@ pub proof fn row_order_is_ignored(a: Finder, b: Finder, text: Str) {
   note = words.split(text)
   same_rows_occur(a, b, note)
   same_rows_occur(b, a, note)
-  prove is_permutation(a.find_all(note), b.find_all(note))
   verdict.has_one_verdict(note, a.find_all(note), b.find_all(note))
 }
 
@@ -61,14 +59,11 @@ proof fn same_rows_occur(a: Finder, b: Finder, note: [Word]) {
     if occurs(a.entries, note, it) { occurs(b.entries, note, it) }
   }
 
-  permutation_has_same_items(a.phrases(), b.phrases())
   prove every i in 0..a.entries.size {
     any other in b.entries {
       other.phrase == a.entries[i].phrase and other.words == a.entries[i].words
     }
   } by {
     prove b.phrases().has(a.phrases()[i])
-    j = b.phrases().find(a.phrases()[i]) else 0
-    prove b.entries[j].phrase == a.entries[i].phrase
   }
 }

@@ -53,11 +53,6 @@ pub fn Needles.find_all(self, text: [u8]) -> List<Match> {
 
   var found = List<Match>(), next = @find_from(text, 0)
   while next is some(current) {
-    invariant every it in found { is_match(@all, text, it) }
-    invariant every j in 0..found.size {
-      every i in 0..j { comes_before(found[i], found[j]) }
-    }
-
     invariant if next is some(n) {
       is_match(@all, text, n) and every it in found { comes_before(it, n) }
     }
@@ -111,6 +106,8 @@ fn Needles.find_after(self, text: [u8], previous: Match) -> Match? {
   // Without its last byte, the text can only have a shorter needle at the previous one's start.
   cut = text[..previous.end - 1]
   shorter = @find_from(cut, previous.start)
+
+  // Cutting the text hides only the matches that end as late as the previous one.
   prove every it: Match {
     is_match(@all, cut, it) == (is_match(@all, text, it) and it.end < previous.end)
   }

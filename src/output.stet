@@ -25,9 +25,7 @@ pub fn Output.add(edit self, cells: [Text]) {
   spec earlier = @rows
   @writer.write_row(cells)
   @rows = proof_only(@rows + [cells])
-  prove @rows[..earlier.size] == earlier and @rows[earlier.size] == cells
   proof csv.written_table_grows(@writer.pending_text(), before, @rows, earlier.size, @writer)
-  prove @rows[..earlier.size + 1] == @rows
 }
 
 pub fn Output.into_text(take self) -> Text {

@@ -66,6 +66,5 @@ pub proof fn has_one_order(a: List<Occurrence>, b: List<Occurrence>) {
   require is_permutation(a, b), has_one_per_place(a)
   claim ranked(a) == ranked(b)
 
-  permutation_has_same_items(ranked(b), a)
   permutation_sorted(ranked(a), ranked(b), (x, y) => precedes(x, y))
 }

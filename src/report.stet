@@ -32,7 +32,6 @@ pub fn code_notes(finder: Finder, notes: [u8]) -> Text {
     spec done = report.rows.size - 1
 
     invariant 0 <= done <= given.size and input.remaining() == given[done..]
-    invariant report.rows[0] == headings
     invariant every at in 0..done {
       any id: Text, text: Text {
         given[at] == [id.bytes, text.bytes]

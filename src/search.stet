@@ -94,6 +94,8 @@ pub fn Finder.find_all(self, note: [Word]) -> List<Occurrence> {
     spelling.match_is_seen(entry.key, entry.words, spelled, note, start)
     offset = spelled.word_starts[start]
     wanted = Match { start: offset, end: offset + entry.key.text.size, index }
+
+    // Where the words match, so do the bytes, and so the search has reported this match.
     prove needles.is_match(@needles.all, spelled.text, wanted)
     at = matches.find(wanted) else 0
     spelling.starts_rise(spelled, note)
@@ -113,9 +115,5 @@ fn locate(entry: Entry, note: [Word], spelled: Spelling, offset: Int) -> Occurre
   proof spelling.starts_rise(spelled, note)
   proof spelling.match_is_real(entry.key, entry.words, spelled, note, offset)
   start = spelled.word_starts.partition_point(word_start => word_start < offset)
-  prove every at in 0..note.size {
-    if spelled.word_starts[at] == offset { at == start }
-  }
-
   Occurrence { phrase: entry.phrase, start, end: start + entry.words.size }
 }

@@ -66,8 +66,6 @@ pub proof fn has_one_verdict(words: [Word], a: [Occurrence], b: [Occurrence]) {
 
   claim decide(words, a) == decide(words, b)
 
-  permutation_filter(a, b, each => is_negated(words, each))
-  permutation_filter(a, b, each => not is_negated(words, each))
   ranking.has_one_order(
     a.filter(each => is_negated(words, each)),
     b.filter(each => is_negated(words, each)),

@@ -6,12 +6,6 @@ pub proof fn starts_rise(it: Spelling, all: [Word]) {
   claim every j in 0..all.size {
     every i in 0..j { it.word_starts[i] < it.word_starts[j] }
   }
-
-  prove every j in 0..all.size {
-    every i in 0..j { it.word_starts[i] < it.word_starts[j] }
-  } by {
-    prove has_word(all, it.text, it.word_starts, j)
-  }
 }
 
 // Returns the word that begins after the space at `offset`, which is among the first `count`.
@@ -31,14 +25,6 @@ spec fn word_after(it: Spelling, all: [Word], offset: Int, count: Int) -> Int {
   }
 }
 
-// Two words that have no spaces are equal if each is followed by one, from the same place.
-proof fn same_word(text: [u8], at: Int, a: [u8], b: [u8]) {
-  require appears_at(text, a, at), at + a.size < text.size, text[at + a.size] == ' '
-  require appears_at(text, b, at), at + b.size < text.size, text[at + b.size] == ' '
-  require every byte in a { byte != ' ' }, every byte in b { byte != ' ' }
-  claim a == b
-}
-
 // If the bytes match from a word's start, so do the first `count` words.
 proof fn words_match(
   key: Spelling,
@@ -56,23 +42,10 @@ proof fn words_match(
   decreases count
 
   i = count - 1
-  offset = it.word_starts[start]
   prove has_word(phrase, key.text, key.word_starts, i)
-  if i > 0 {
-    words_match(key, phrase, it, note, start, i)
-    prove note[start + i - 1].text == phrase[i - 1].text
-    before = end_of(phrase, key.word_starts, i)
-    prove end_of(note, it.word_starts, start + i) == offset + before
-    prove start + i < note.size
-    prove has_word(note, it.text, it.word_starts, start + i)
-    prove it.text[offset + before + 1] == key.text[before + 1]
-    prove (key.text[before + 1] == '|') == follows_break(phrase, i)
-    prove (it.text[offset + before + 1] == '|') == follows_break(note, start + i)
-  }
+  if i > 0 { words_match(key, phrase, it, note, start, i) }
 
   prove has_word(note, it.text, it.word_starts, start + i)
-  prove it.word_starts[start + i] == offset + key.word_starts[i]
-  same_word(it.text, it.word_starts[start + i] + 1, note[start + i].text, phrase[i].text)
 }
 
 // If the words match, so do the bytes of the first `count` of them.
@@ -96,14 +69,7 @@ proof fn bytes_match(
   decreases count
 
   i = count - 1
-  prove has_word(phrase, key.text, key.word_starts, i)
-  prove has_word(note, it.text, it.word_starts, start + i)
-  prove note[start + i].text == phrase[i].text
-  if i > 0 {
-    bytes_match(key, phrase, it, note, start, i)
-    prove note[start + i - 1].text == phrase[i - 1].text
-    prove follows_break(note, start + i) == follows_break(phrase, i)
-  }
+  if i > 0 { bytes_match(key, phrase, it, note, start, i) }
 }
 
 pub proof fn match_is_real(key: Spelling, phrase: [Word], it: Spelling, note: [Word], offset: Int) {
@@ -114,10 +80,6 @@ pub proof fn match_is_real(key: Spelling, phrase: [Word], it: Spelling, note: [W
       and is_at(phrase, note, start)
       and end_of(note, it.word_starts, start + phrase.size) + 1 == offset + key.text.size
   }
-
-  prove has_word(phrase, key.text, key.word_starts, 0)
-  prove it.text[offset] == key.text[0] and it.text[offset + 1] == key.text[1]
-  prove key.text[1] == phrase[0].text[0]
 
   start = word_after(it, note, offset, note.size)
   words_match(key, phrase, it, note, start, phrase.size)
