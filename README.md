@@ -39,19 +39,39 @@ It's 2 for a wrong command line or a file that can't be read, and 3 if the outpu
 NOTES.md has the finer points, and the open questions.
 
 ## What's proved and what's tested
-**Proved,** for any note's words and clauses and any phrases found in them:
+**Proved,** for any table and notes that are accepted, once their text is split into words and
+clauses:
+- Every phrase is found wherever a note has its words, divided into clauses in the same way, and
+  nowhere else. Each place is counted once, overlapping or not, as either standing or cancelled.
 - A phrase is cancelled exactly when one of its negations is earlier in its clause. A cancelled
   phrase never sets the code, and the code is the same as if it hadn't been found.
 - A note gets a code exactly when some phrase isn't cancelled. It's the code of such a phrase, and
   no other such phrase has a higher rank, or the same rank and an earlier start.
-- The order in which the phrases were found doesn't affect the code.
-- Each phrase that was found is counted once, as either standing or cancelled.
-- The row that's made for a note begins with the id and the code that it was given.
+- The standing phrases and the cancelled ones are each in order: by rank, then start, then length.
+- Tables with the same phrases in any order give a note the same code, and the same two lists.
+- The table has one phrase for each row that isn't blank. Each has a word and a code, and none is
+  there twice.
+- Read back as CSV, the report has its header and then one row for each note, in the file's order.
+  A row has that note's id and code, and is made from nothing but that note and the table.
+- A run that succeeds prints that whole report. One that refuses a file, or can't read it, prints no
+  rows. A run that fails never exits with 0, and if it's told that output was lost, it exits with 3.
 
-**Only tested:** splitting a note into words and clauses, finding all of its phrases whatever the
-order of the table's rows, reading and writing the CSV, the report's last three columns, and the
-exit codes. Whole reports are compared with a separate model of the spec, on generated notes and
-shuffled tables.
+The proofs cover calls that return, so they don't rule out a panic or running out of memory. They
+rely on the claims of Stet's libraries, and the search library's rest on a check of its own tables
+that it makes on every run.
+
+**Only tested:**
+- Splitting text into words and clauses, and ignoring case. Of this, it's only proved that no word
+  is empty or has a space or a `|`.
+- Turning a table row's cells into its phrase, code, rank and negations.
+- Which files are accepted and which are refused, and the messages and line numbers.
+- Writing the two lists into the report's last three columns.
+- Opening the files that the command line names, noticing lost output, and the other exit codes.
+
+Whole reports are compared with a separate model of the spec, on generated notes and shuffled
+tables. Those include "but", words such as can't and 1.5, and phrases that run over a clause's
+end.
 
 Both files and the report are held in memory. Half a million notes against 20,000 phrases take
-about 1.5 seconds and 100 MB.
+about 1.5 seconds and 100 MB. At worst, the search takes time in proportion to a note's length times
+that of the longest phrase.
