@@ -102,7 +102,16 @@ pub fn Finder.find_all(self, note: [Word]) -> List<Occurrence> {
     prove found[at].start == start and is_place_of(entry, note, found[at])
   }
 
+  proof counted_once(found)
   found
+}
+
+proof fn counted_once(all: [Occurrence]) {
+  require every j in 0..all.size {
+    every i in 0..j { all[i] != all[j] }
+  }
+
+  claim every it: Occurrence { all.count_of(it) == Int(all.has(it)) }
 }
 
 // Turns the offset at which a phrase's key was found into the words that the phrase covers.
