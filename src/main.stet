@@ -76,6 +76,8 @@ fn report_error(exit_code: u8, message: Str) -> u8 {
 
 fn main() -> u8 {
   // Billing can trust an exit code of 0, and tell lost output from a mistake in a file.
+  claim cli.read<Options> called
+  claim if cli.read<Options> returned _ { (result == 0) == (run returned _) }
   claim if run failed _ { result != 0 }
   claim if run failed :write_failed(_) { result == 3 }
 
