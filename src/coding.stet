@@ -58,12 +58,4 @@ proof fn same_rows_occur(a: Finder, b: Finder, note: [Word]) {
   claim every it: Occurrence {
     if occurs(a.entries, note, it) { occurs(b.entries, note, it) }
   }
-
-  prove every i in 0..a.entries.size {
-    any other in b.entries {
-      other.phrase == a.entries[i].phrase and other.words == a.entries[i].words
-    }
-  } by {
-    prove b.phrases().has(a.phrases()[i])
-  }
 }

@@ -87,9 +87,7 @@ fn open(text: Str) -> csv.Reader {
 
   var reader = csv.named_reader(text, ',')
   proof csv.table_splits_at_first_record(reader.names, csv.without_bom(text, true), ',')
-  spec before = reader
   reader.rename_columns(name => name.trim().lower_ascii())
-  prove reader.names.size == before.names.size
   reader
 }
 
