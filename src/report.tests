@@ -42,3 +42,12 @@ test "a line break is spacing in the table, but ends a clause in a note" {
 }
 
 test "a day with no notes has just the header" { expect report_on("") == header }
+
+test "a number sign isn't the word no, and a trademark sign isn't part of a word" {
+  expect report_on("1,meter № 12 leak\n2,meter Nº 12 leak\n3,dog™ loose\n4,¨dog¨\n")
+    == header
+      + "1,LEAK,leak [LEAK rank 99 word 3],,\n"
+      + "2,LEAK,leak [LEAK rank 99 word 4],,\n"
+      + "3,LOOSE,dog loose [LOOSE rank 90 word 1],dog [DOG rank 50 word 1],\n"
+      + "4,DOG,dog [DOG rank 50 word 1],,\n"
+}
