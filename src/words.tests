@@ -38,6 +38,28 @@ test "spaces, a hyphen and other symbols only end a word" {
     == "no leak"
 }
 
+test "no symbol, punctuation mark or emoji adds a word, or becomes part of one" {
+  apostrophes = "'‘’´＇".char_list()
+  ranges = unicode.property_ranges(each("Symbol", "Punctuation", "Extended_Pictographic"))
+    else panic("Unicode has these properties")
+  var misread = ""
+  for range in ranges.chunks(2) {
+    for code in range[0]..=range[1] {
+      sign = Char(code)
+      found = split("dog{sign}leak {sign} gate").map(word => word.text).join(" ")
+      if found != if apostrophes.has(sign) { "dog'leak gate" } else { "dog leak gate" } {
+        misread.push_char(sign)
+      }
+    }
+  }
+
+  expect misread == ""
+}
+
+test "every way of writing the number sign is like a symbol, and isn't the word no" {
+  expect shown("{each("N°", "Nº", "nº", "nᵒ")} 12 leak") == "n 12 leak"
+}
+
 test "the word but begins a clause" {
   expect shown("no dog BUT gate locked") == "no dog | but gate locked"
   expect shown("no butane leak") == "no butane leak"
