@@ -31,6 +31,8 @@
   numbers (1.5, 1,200, 10:30) and one-letter abbreviations (w/o, n/a).
 - A hyphen that touches both words, a slash or any other symbol separates words but not clauses. So
   "gate-locked" matches "gate locked", and the "no" in "no leak/damage" reaches both.
+- A sign that's drawn with letters, such as №, ™ or the º of "Nº", is a symbol too, so "№ 12" has no
+  "no". Other forms of letters and digits count as plain ones, so "ＤＯＧ" is "dog" and "m³" is "m3".
 - A phrase matches across the end of a clause only if it has one in the same place, as "locked but
   readable" does. Only a negation in its first clause can cancel it.
 - In the table, a line break inside a phrase is only spacing, and doesn't end a clause.

@@ -60,12 +60,23 @@ pub fn normalize(text: Str) -> Text {
   for c in text.chars {
     if c is '‘' | '’' | 'ʼ' | '´' {
       visible.push('\'')
+    } else if is_lettered_sign(c) {
+      visible.push(' ')
     } else if not unicode.is_default_ignorable(c) {
       visible.push_char(c)
     }
   }
 
   unicode.nfkc(unicode.fold_full(unicode.nfkc(visible)))
+}
+
+// Returns whether `c` is a sign that NFKC would spell with letters or accents, as it spells № "No".
+// Like any other symbol, it should only separate words.
+fn is_lettered_sign(c: Char) -> Bool {
+  // Unicode counts these as letters: the raised o of "Nº", and an emoji.
+  if c is 'º' | 'ᵒ' | 'ℹ' { return true }
+
+  unicode.is_punctuation_or_symbol(c) and unicode.nfkc("{c}").chars.any(part => is_word_char(part))
 }
 
 fn is_word_char(c: Char) -> Bool {
