@@ -8,6 +8,11 @@ test "columns are found by name, and others are ignored" {
   expect rows_of("\u{feff}Note,route, ID \r\ndog,7,a\r\n") == ["2: a/dog"]
 }
 
+test "columns that are ignored may have the same heading" {
+  expect rows_of("id,{each("date,note,date", "Date,note,date", " ,note, ")}\na,1,dog,2\n")
+    == ["2: a/dog"]
+}
+
 test "line numbers count blank lines and line breaks in cells" {
   expect rows_of("id,note\n\na,\"dog,\ngate\"\nb,") == ["3: a/dog,\ngate", "5: b/"]
 }
