@@ -1,3 +1,5 @@
+import random
+
 fn rows_of(file: [u8]) -> List<Text> {
   var rows = List<Text>(), input = Sheet(file, ["id", "note"])
   while input.next() is some(cells) { rows.push("{input.line()}: {cells.join("/")}") }
@@ -11,6 +13,48 @@ test "columns are found by name, and others are ignored" {
 test "columns that are ignored may have the same heading" {
   expect rows_of("id,{each("date,note,date", "Date,note,date", " ,note, ")}\na,1,dog,2\n")
     == ["2: a/dog"]
+}
+
+// There are few, so that they often repeat, and some are nearly those of the wanted columns.
+table OtherHeading | text: Str {
+  empty            | ""
+  space            | " "
+  date             | "date"
+  capitals         | " DATE"
+  plural           | "notes"
+  longer           | "meter id"
+}
+
+data OtherColumn { heading: OtherHeading, cell: Text }
+
+fn quoted_line(cells: [Text]) -> Text {
+  cells.map(cell => "\"{cell.replace("\"", "\"\"")}\"").join(",") + "\r\n"
+}
+
+fn cells_in(file: [u8]) -> List<List<Text>> {
+  var rows = List<List<Text>>(), input = Sheet(file, ["id", "note"])
+  while input.next() is some(cells) { rows.push(cells) }
+  rows
+}
+
+test "a file is accepted and gives the same rows, whatever other columns it has and wherever" (
+  notes: List<(Text, Text)>,
+  others: List<OtherColumn>,
+  seed: u64,
+) {
+  var lines: List<List<Text>> = [["id", "note"] + others.map(other => copy other.heading.text)]
+  for (id, note) in notes {
+    lines.push([id, note] + others.map(other => copy other.cell))
+  }
+
+  var file = ""
+  for edit cells in lines {
+    var rng = random.new(seed)  // The same seed moves every line's cells in the same way.
+    rng.shuffle(edit cells)
+    file.add(quoted_line(cells))
+  }
+
+  expect cells_in(file) == notes.map(((id, note)) => copy [id, note][..])
 }
 
 test "line numbers count blank lines and line breaks in cells" {
