@@ -4,26 +4,27 @@ import csv
 // What's wrong with an input file, and on which line, counted from 1.
 pub data Mistake { line: Int, message: Text }
 
-// `positions` says where in a row each of the wanted columns is.
-pub type Sheet { reader: csv.Reader, positions: List<Int> }
+// Each row must have `width` cells, and `positions` says which of them are in the wanted columns.
+pub type Sheet { reader: csv.Reader, width: Size, positions: List<Int> }
   claim @reader.separator_byte() == ',' and not @reader.is_exact()
-  claim every position in @positions { 0 <= position < @reader.names.size }
+  claim every position in @positions { 0 <= position < @width }
 
 // A file's rows after its header, in order, each with the cells that are under these headings.
 pub spec fn rows_in(file: [u8], columns: [Text]) -> List<List<List<u8>>> {
-  picked(body_of(file), columns.map(column => headings_of(file).find(column.bytes) else -1))
+  rows = table_in(file)
+  picked(body_of(rows), columns.map(column => headings_of(rows).find(column.bytes) else -1))
 }
 
 spec fn table_in(file: [u8]) -> List<List<List<u8>>> {
   csv.table_of(csv.without_bom(file, true), ',')
 }
 
-spec fn headings_of(file: [u8]) -> List<List<u8>> {
-  (table_in(file).first() else []).map(heading => heading.trim().lower_ascii())
+spec fn headings_of(rows: [List<List<u8>>]) -> List<List<u8>> {
+  (rows.first() else []).map(heading => heading.trim().lower_ascii())
 }
 
-spec fn body_of(file: [u8]) -> List<List<List<u8>>> {
-  if table_in(file).is_empty() { [] } else { table_in(file)[1..] }
+spec fn body_of(rows: [List<List<u8>>]) -> List<List<List<u8>>> {
+  if rows.is_empty() { [] } else { rows[1..] }
 }
 
 spec fn picked(rows: [List<List<u8>>], positions: [Int]) -> List<List<List<u8>>> {
@@ -39,21 +40,26 @@ pub spec fn Sheet.remaining(self) -> List<List<List<u8>>> {
 pub fn Sheet.new(file: [u8], columns: [Text]) -> Sheet {
   claim if succeeds { result.remaining() == rows_in(file, columns) }
 
-  text = as_text(file)
-  reader = open(text) catch e { fail malformed(e) }
+  // csv.named_reader would refuse a repeated heading, even of a column that's ignored.
+  var reader = csv.reader(as_text(file), ',')
+  headings = read_headings(edit reader)
   var positions = List<Int>()
   for at, column in columns {
     invariant positions.size == at and every i in 0..at {
-      0 <= positions[i] < reader.names.size
-        and headings_of(file).find(columns[i].bytes) == positions[i]
+      0 <= positions[i] < headings.size
+        and headings_of(table_in(file)).find(columns[i].bytes) == positions[i]
     }
 
-    position = reader.names.find(column)
+    position = headings.find(column)
       else fail Mistake { line: reader.line, message: "the header has no column \"{column}\"" }
+    if headings[position + 1..].has(column) {
+      fail malformed(csv.ParseError { line: reader.line, kind: :duplicate_column })
+    }
+
     positions.push(position)
   }
 
-  Sheet { reader, positions }
+  Sheet { reader, width: headings.size, positions }
 }
 
 // Returns the next row's cells, in the order of the columns that were asked for.
@@ -66,6 +72,10 @@ pub fn Sheet.next(edit self) -> List<Text>? {
 
   has_row = @reader.next() catch e { fail malformed(e) }
   if not has_row { return none }
+  if @reader.row.size != @width {
+    fail malformed(csv.ParseError { line: @reader.line, kind: :wrong_cell_count })
+  }
+
   @positions.map(position => copy @reader.row[position])
 }
 
@@ -80,15 +90,16 @@ fn as_text(file: [u8]) -> Str {
   fail Mistake { line: bad_line + 1, message: "the text isn't UTF-8" }
 }
 
-fn open(text: Str) -> csv.Reader {
-  claim if succeeds { result.separator_byte() == ',' and not result.is_exact() }
-  claim if succeeds { result.names.map(name => name.bytes) == headings_of(text) }
-  claim if succeeds { csv.table_of(result.remaining(), ',') == body_of(text) }
+fn read_headings(edit reader: csv.Reader) -> List<Text> {
+  proved require reader.separator_byte() == ',' and not reader.is_exact()
+  spec rows = csv.table_of((old reader).remaining(), ',')
 
-  var reader = csv.named_reader(text, ',')
-  proof csv.table_splits_at_first_record(reader.names, csv.without_bom(text, true), ',')
-  reader.rename_columns(name => name.trim().lower_ascii())
-  reader
+  claim reader.separator_byte() == ',' and not reader.is_exact()
+  claim if succeeds { result.map(heading => heading.bytes) == headings_of(rows) }
+  claim if succeeds { csv.table_of(reader.remaining(), ',') == body_of(rows) }
+
+  has_row = reader.next() catch e { fail malformed(e) }
+  if has_row { reader.row.map(heading => heading.trim().lower_ascii()) } else { [] }
 }
 
 fn malformed(error: csv.ParseError) -> Mistake {

@@ -73,6 +73,7 @@ test "a malformed row is a mistake" {
     each("id,note\n1,dog, gate\n", "id,note\n1\n", "id,note\n1,\"dog\n2,gate\n")
   ) fails Mistake { line: 2, .. }
   expect rows_of("id,note,Note\n") fails Mistake { line: 1, .. }
+  expect rows_of("id,note,x,id\n") fails Mistake { line: 1, .. }
 }
 
 test "bytes that aren't UTF-8 are a mistake on their line" {
