@@ -61,6 +61,10 @@ test "line numbers count blank lines and line breaks in cells" {
   expect rows_of("id,note\n\na,\"dog,\ngate\"\nb,") == ["3: a/dog,\ngate", "5: b/"]
 }
 
+test "a line that has only spaces is blank" {
+  expect rows_of("id,note\na,dog\n \nb,leak\n\t") == ["2: a/dog", "4: b/leak"]
+}
+
 test "a missing column is a mistake, even in an empty file" {
   expect rows_of(each("", "meter,note\n1,dog\n")) fails Mistake {
     line: 1,
