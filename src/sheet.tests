@@ -57,6 +57,28 @@ test "a file is accepted and gives the same rows, whatever other columns it has 
   expect cells_in(file) == notes.map(((id, note)) => copy [id, note][..])
 }
 
+table Spacing | text: Str {
+  space       | " "
+  tab         | "\t"
+  no_break    | "\u{a0}"
+  line_feed   | "\n"
+  line_end    | "\r\n"
+}
+
+fn blank_lines(spacing: [Spacing]) -> Text { spacing.map(it => it.text).join("") }
+
+test "a file is accepted and gives the same rows, whatever blank lines it has and wherever" (
+  before: List<Spacing>,
+  notes: List<(List<Spacing>, Text, Text)>,
+  after: List<Spacing>,
+) {
+  var file = "{blank_lines(before)}\nid,note\n"
+  for (gap, id, note) in notes { file.add("{blank_lines(gap)}\n{quoted_line([id, note])}") }
+  file.add(blank_lines(after))
+
+  expect cells_in(file) == notes.map(((_, id, note)) => copy [id, note][..])
+}
+
 test "line numbers count blank lines and line breaks in cells" {
   expect rows_of("id,note\n\na,\"dog,\ngate\"\nb,") == ["3: a/dog,\ngate", "5: b/"]
 }
