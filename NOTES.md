@@ -44,5 +44,5 @@
   Each list in the report is in order of precedence.
 - Ids are copied unchanged, even if they're empty or repeated. The report is written for programs,
   so a cell that begins with = isn't escaped for a spreadsheet.
-- Blank lines are skipped in both files, and so are the table's rows of empty cells. A table with no
-  rows gives no note a code.
+- Lines that are empty or have only spaces are skipped in both files, and so are the table's rows of
+  empty cells. A table with no rows gives no note a code.

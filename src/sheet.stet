@@ -15,8 +15,14 @@ pub spec fn rows_in(file: [u8], columns: [Text]) -> List<List<List<u8>>> {
   picked(body_of(rows), columns.map(column => headings_of(rows).find(column.bytes) else -1))
 }
 
-spec fn table_in(file: [u8]) -> List<List<List<u8>>> {
-  csv.table_of(csv.without_bom(file, true), ',')
+spec fn table_in(file: [u8]) -> List<List<List<u8>>> { table_of(csv.without_bom(file, true)) }
+
+spec fn table_of(text: [u8]) -> List<List<List<u8>>> {
+  csv.table_of(text, ',').filter(row => not is_blank_line(row))
+}
+
+spec fn is_blank_line(row: [List<u8>]) -> Bool {
+  row.size == 1 and every c in utf8_chars(row[0]) { is_blank_char(c) }
 }
 
 spec fn headings_of(rows: [List<List<u8>>]) -> List<List<u8>> {
@@ -33,7 +39,7 @@ spec fn picked(rows: [List<List<u8>>], positions: [Int]) -> List<List<List<u8>>>
 
 // The rows that `next` has yet to return.
 pub spec fn Sheet.remaining(self) -> List<List<List<u8>>> {
-  picked(csv.table_of(@reader.remaining(), ','), @positions)
+  picked(table_of(@reader.remaining()), @positions)
 }
 
 // Headings may be in any order and case, and other columns are ignored.
@@ -70,8 +76,7 @@ pub fn Sheet.next(edit self) -> List<Text>? {
 
   claim if succeeds and result is none { (old self).remaining().is_empty() }
 
-  has_row = @reader.next() catch e { fail malformed(e) }
-  if not has_row { return none }
+  if not read_row(edit @reader) { return none }
   if @reader.row.size != @width {
     fail malformed(csv.ParseError { line: @reader.line, kind: :wrong_cell_count })
   }
@@ -92,14 +97,36 @@ fn as_text(file: [u8]) -> Str {
 
 fn read_headings(edit reader: csv.Reader) -> List<Text> {
   proved require reader.separator_byte() == ',' and not reader.is_exact()
-  spec rows = csv.table_of((old reader).remaining(), ',')
+  spec rows = table_of((old reader).remaining())
 
   claim reader.separator_byte() == ',' and not reader.is_exact()
   claim if succeeds { result.map(heading => heading.bytes) == headings_of(rows) }
-  claim if succeeds { csv.table_of(reader.remaining(), ',') == body_of(rows) }
+  claim if succeeds { table_of(reader.remaining()) == body_of(rows) }
 
-  has_row = reader.next() catch e { fail malformed(e) }
-  if has_row { reader.row.map(heading => heading.trim().lower_ascii()) } else { [] }
+  if not read_row(edit reader) { return [] }
+  reader.row.map(heading => heading.trim().lower_ascii())
+}
+
+// Like `reader.next`, which skips empty lines, but this also skips those that have only spaces.
+fn read_row(edit reader: csv.Reader) -> Bool {
+  proved require reader.separator_byte() == ',' and not reader.is_exact()
+  spec rows = table_of((old reader).remaining())
+
+  claim reader.separator_byte() == ',' and not reader.is_exact()
+  claim if succeeds and result {
+    rows == [reader.row.map(cell => cell.bytes)] + table_of(reader.remaining())
+  }
+
+  claim if succeeds and not result { rows.is_empty() and table_of(reader.remaining()).is_empty() }
+
+  loop {
+    invariant reader.separator_byte() == ',' and not reader.is_exact()
+    invariant table_of(reader.remaining()) == rows
+
+    has_row = reader.next() catch e { fail malformed(e) }
+    if not has_row { return false }
+    if not (reader.row is [only] and only.is_blank()) { return true }
+  }
 }
 
 fn malformed(error: csv.ParseError) -> Mistake {
