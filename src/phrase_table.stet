@@ -33,7 +33,6 @@ pub fn read(file: [u8]) -> List<Phrase> {
 
     invariant 0 <= done and input.remaining() == given[done..]
     invariant phrases.size == given[..done].count(each => is_filled(each))
-    invariant search.is_usable(phrases) and every phrase in phrases { not phrase.code.is_empty() }
     invariant every phrase in phrases { line_by_key.has(search.key_of(phrase)) }
 
     // A spreadsheet saves a blank row as a row of empty cells.

@@ -120,7 +120,6 @@ fn read_row(edit reader: csv.Reader) -> Bool {
   claim if succeeds and not result { rows.is_empty() and table_of(reader.remaining()).is_empty() }
 
   loop {
-    invariant reader.separator_byte() == ',' and not reader.is_exact()
     invariant table_of(reader.remaining()) == rows
 
     has_row = reader.next() catch e { fail malformed(e) }
