@@ -31,8 +31,11 @@ fn located(file_name: Str, mistake: Mistake) -> Failure {
 }
 
 fn load_table(file: cli.File) -> Finder {
+  // The phrases come from all that was read from the file.
   claim if succeeds {
-    any phrase_table.read(_) returned phrases { result.phrases() == phrases }
+    any phrase_table.read(parsed) returned phrases {
+      result.phrases() == phrases and (last read_file returned whole and whole == parsed)
+    }
   }
 
   contents = read_file(file.path())
