@@ -1,11 +1,24 @@
 # Notes
 
 ## Open questions about the spec
-- **What ends a clause?** The spec doesn't say. Here it's punctuation, a line break or the word
-  "but". So "no dog, leak" reports a leak, and so do "no vis. leak" and "no (visible) leak", where
-  the reader meant none. "No dog or leak" reports neither.
-- **Does the "no" of one phrase negate the next?** Here it does, by the letter of the spec. In
-  "no access gate locked", with no punctuation, "gate locked" is cancelled if its row lists "no".
+- **Does the "no" of one phrase negate the next?** Here it does, by the letter of the spec. With the
+  example table, "no access due to leak" gets SKIP-ACCESS and its leak is cancelled. The other way
+  is that a word of a phrase that was found negates nothing.
+- **What ends a clause?** The spec doesn't say. Here it's the marks that README.md lists, a line
+  break or the word "but". So "no dog, leak" reports a leak, and so do "no vis. leak" and
+  "no (visible) leak", where the reader meant none. "No dog or leak" reports neither, and nor do
+  "no dog and gate locked", "no dog / leak", "no dog • leak" and "no dog。leak", where the reader may
+  have meant the second.
+- **Is "no" a negation before a number?** Here it is, so "meter no 12 leak" has its leak cancelled.
+  "Meter no. 12 leak" doesn't.
+- **Should a symbol in a phrase count?** Here it doesn't, so the phrase "pressure <10" matches
+  "pressure >10". The other ways are to match symbols, or to refuse such a phrase.
+- **May a negation have several words?** Here it can't, and the cell "no sign of" is taken for three
+  negations with no warning, so "smell of leak" is cancelled.
+- **Is a backtick an apostrophe?** Here it isn't, so "don't" cancels nothing if it's typed with one.
+- **Are the notes always well-formed CSV?** Here they must be. One unquoted `5" pipe` gets the whole
+  day refused. A stray quote that opens a note, with another that ends a later one, is valid CSV,
+  and makes one note of all the lines between. The other way is to allow only one line for a note.
 - **Which phrase wins if two have the same rank and start at the same word?** Here the longer one,
   since it says more.
 - **May a table list a phrase twice?** Here it's refused, since the spec gives each phrase one code
@@ -32,7 +45,8 @@
 - A hyphen that touches both words, a slash or any other symbol separates words but not clauses. So
   "gate-locked" matches "gate locked", and the "no" in "no leak/damage" reaches both.
 - A sign that's drawn with letters, such as №, ™ or the º of "Nº", is a symbol too, so "№ 12" has no
-  "no". Other forms of letters and digits count as plain ones, so "ＤＯＧ" is "dog" and "m³" is "m3".
+  "no". Other forms of letters and digits count as plain ones, so "ＤＯＧ" is "dog", "m³" is "m3" and
+  "1½" is "11/2".
 - A phrase matches across the end of a clause only if it has one in the same place, as "locked but
   readable" does. Only a negation in its first clause can cancel it.
 - In the table, a line break inside a phrase is only spacing, and doesn't end a clause.

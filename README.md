@@ -27,7 +27,8 @@ Both are UTF-8 CSV with a header. Columns may be in any order, and other columns
   input.
 
 The exit code is 1 for a mistake in a file, with its line on standard error and no rows printed.
-It's 2 for a wrong command line or a file that can't be read, and 3 if the output was lost.
+It's 2 for a wrong command line or a file that can't be read, and 3 if the output was lost. If
+the program that reads the output closes the pipe early, it's 141.
 
 ## How a note is coded
 1. Phrases match whole words, whatever their case or spacing, so `est` isn't found in "west".
@@ -54,7 +55,8 @@ clauses:
 - Read back as CSV, the report has its header and then one row for each note, in the file's order.
   A row has that note's id and code, and is made from nothing but that note and the table.
 - A run that succeeds prints that whole report. One that refuses a file, or can't read it, prints no
-  rows. A run that fails never exits with 0, and if it's told that output was lost, it exits with 3.
+  rows. A run that fails never exits with 0, and if writing the report returns an error, it exits
+  with 3.
 
 The proofs cover calls that return, so they don't rule out a panic or running out of memory. They
 rely on the claims of Stet's libraries, and the search library's rest on a check of its own tables
@@ -66,12 +68,13 @@ that it makes on every run.
 - Turning a table row's cells into its phrase, code, rank and negations.
 - Which files are accepted and which are refused, and the messages and line numbers.
 - Writing the two lists into the report's last three columns.
-- Opening the files that the command line names, noticing lost output, and the other exit codes.
+- Opening and reading the files that the command line names, noticing lost output, and the other
+  exit codes.
 
 Whole reports are compared with a separate model of the spec, on generated notes and shuffled
 tables. Those include "but", words such as can't and 1.5, and phrases that run over a clause's
 end.
 
 Both files and the report are held in memory. Half a million notes against 20,000 phrases take
-about 1.5 seconds and 100 MB. At worst, the search takes time in proportion to a note's length times
-that of the longest phrase.
+1.5 to 7 seconds and 100 to 200 MB, more as the phrases vary and the notes have more of them. At
+worst, the search takes time in proportion to a note's length times that of the longest phrase.
