@@ -4,26 +4,10 @@
 - **Does the "no" of one phrase negate the next?** Here it does, by the letter of the spec. With the
   example table, "no access due to leak" gets SKIP-ACCESS and its leak is cancelled. The other way
   is that a word of a phrase that was found negates nothing.
-- **What ends a clause?** The spec doesn't say. Here it's the marks that README.md lists, a line
-  break or the word "but". So "no dog, leak" reports a leak, and so do "no vis. leak" and
-  "no (visible) leak", where the reader meant none. "No dog or leak" reports neither, and nor do
-  "no dog and gate locked", "no dog / leak", "no dog • leak" and "no dog。leak", where the reader may
-  have meant the second.
-- **Is "no" a negation before a number?** Here it is, so "meter no 12 leak" has its leak cancelled.
-  "Meter no. 12 leak" doesn't.
+- **Do `•` and `。` end a clause?** Here they don't, so "no dog • leak" reports no leak.
 - **Should a symbol in a phrase count?** Here it doesn't, so the phrase "pressure <10" matches
   "pressure >10". The other ways are to match symbols, or to refuse such a phrase.
-- **May a negation have several words?** Here it can't, and the cell "no sign of" is taken for three
-  negations with no warning, so "smell of leak" is cancelled.
 - **Is a backtick an apostrophe?** Here it isn't, so "don't" cancels nothing if it's typed with one.
-- **Are the notes always well-formed CSV?** Here they must be. One unquoted `5" pipe` gets the whole
-  day refused. A stray quote that opens a note, with another that ends a later one, is valid CSV,
-  and makes one note of all the lines between. The other way is to allow only one line for a note.
-- **Which phrase wins if two have the same rank and start at the same word?** Here the longer one,
-  since it says more.
-- **May a table list a phrase twice?** Here it's refused, since the spec gives each phrase one code
-  and one rank, and the order of the rows mustn't choose between two.
-- **Do skip codes outrank estimate codes?** Only if their ranks say so. A code is just a label.
 
 ## Rules that must always hold
 1. A phrase with one of its negation words earlier in the same clause never sets the code.
@@ -38,6 +22,17 @@
    no rows at all.
 
 ## Other rules that a user would notice
+- Only the marks that README.md lists, a line break and the word "but" end a clause. So "no dog or
+  leak", "no dog and gate locked" and "no dog / leak" report neither phrase, while "no vis. leak"
+  and "no (visible) leak" report a leak.
+- "No" is a negation before a number too, so "meter no 12 leak" has its leak cancelled. "Meter no.
+  12 leak" doesn't.
+- A negation is one word. The cell "no sign of" is three of them, and gets no warning.
+- The notes must be well-formed CSV. One unquoted `5" pipe` gets the whole day refused. A stray
+  quote that opens a note, with another that ends a later one, makes one note of the lines between.
+- Of two phrases that have the same rank and start at the same word, the longer one wins.
+- A table that lists a phrase twice is refused, so that the order of the rows never has to choose.
+- Only ranks order codes. A code is just a label, and a skip code needn't outrank an estimate code.
 - A word is a run of letters and digits, in any script. Accents count, and there's no stemming:
   "dog" matches neither "dogs" nor "dog's", and "can't" doesn't match "cant".
 - Punctuation stays inside a word in contractions (can't, with a straight or a curly apostrophe),

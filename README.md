@@ -37,7 +37,17 @@ the program that reads the output closes the pipe early, it's 141.
 3. Of the phrases that remain, overlapping or not, the highest rank decides. A tie goes to the one
    that starts earlier, and then to the longer one.
 
-NOTES.md has the finer points, and the open questions.
+A code is only a label, so a skip code beats an estimate code only if its rank says so. NOTES.md has
+the finer points.
+
+## Limits
+- "And", "or" and a slash don't end a clause, so "no dog / leak" has its leak cancelled. Every full
+  stop outside a number does end one, so "no vis. leak" has a leak.
+- "No" before a number is a negation, so "meter no 12 leak" has its leak cancelled.
+- Each word of the negations cell is a negation by itself. So "no sign of" is three, and cancels
+  the leak in "smell of leak".
+- The notes must be well-formed CSV, or the whole day is refused. A quoted note runs to its closing
+  quote, over any lines, so two stray quotes can make one note of several.
 
 ## What's proved and what's tested
 **Proved,** for any table and notes that are accepted, once their text is split into words and
