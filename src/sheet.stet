@@ -5,14 +5,17 @@ import csv
 pub data Mistake { line: Int, message: Text }
 
 // Each row must have `width` cells, and `positions` says which of them are in the wanted columns.
-pub type Sheet { reader: csv.Reader, width: Size, positions: List<Int> }
+// It has none for a column that the file leaves out.
+pub type Sheet { reader: csv.Reader, width: Size, positions: List<Int?> }
   claim @reader.separator_byte() == ',' and not @reader.is_exact()
-  claim every position in @positions { 0 <= position < @width }
+  claim every position in @positions {
+    if position is some(at) { 0 <= at < @width }
+  }
 
 // A file's rows after its header, in order, each with the cells that are under these headings.
 pub spec fn rows_in(file: [u8], columns: [Text]) -> List<List<List<u8>>> {
   rows = table_in(file)
-  picked(body_of(rows), columns.map(column => headings_of(rows).find(column.bytes) else -1))
+  picked(body_of(rows), columns.map(column => headings_of(rows).find(column.bytes)))
 }
 
 spec fn table_in(file: [u8]) -> List<List<List<u8>>> { table_of(csv.without_bom(file, true)) }
@@ -33,8 +36,12 @@ spec fn body_of(rows: [List<List<u8>>]) -> List<List<List<u8>>> {
   if rows.is_empty() { [] } else { rows[1..] }
 }
 
-spec fn picked(rows: [List<List<u8>>], positions: [Int]) -> List<List<List<u8>>> {
-  rows.map(row => positions.map(position => row.get(position) else []))
+spec fn picked(rows: [List<List<u8>>], positions: [Int?]) -> List<List<List<u8>>> {
+  rows.map(row => positions.map(position => cell_at(row, position)))
+}
+
+spec fn cell_at(row: [List<u8>], position: Int?) -> List<u8> {
+  if position is some(at) { row.get(at) else [] } else { [] }
 }
 
 // The rows that `next` has yet to return.
@@ -42,23 +49,27 @@ pub spec fn Sheet.remaining(self) -> List<List<List<u8>>> {
   picked(table_of(@reader.remaining()), @positions)
 }
 
-// Headings may be in any order and case, and other columns are ignored.
-pub fn Sheet.new(file: [u8], columns: [Text]) -> Sheet {
+// Headings may be in any order and case, and other columns are ignored. The file may leave out
+// those of the `columns` that are `optional`, and their cells are then empty.
+pub fn Sheet.new(file: [u8], columns: [Text], optional: [Text] = []) -> Sheet {
   claim if succeeds { result.remaining() == rows_in(file, columns) }
 
   // csv.named_reader would refuse a repeated heading, even of a column that's ignored.
   var reader = csv.reader(as_text(file), ',')
   headings = read_headings(edit reader)
-  var positions = List<Int>()
+  var positions = List<Int?>()
   for at, column in columns {
     invariant positions.size == at and every i in 0..at {
-      0 <= positions[i] < headings.size
+      (if positions[i] is some(found) { 0 <= found < headings.size })
         and headings_of(table_in(file)).find(columns[i].bytes) == positions[i]
     }
 
     position = headings.find(column)
-      else fail Mistake { line: reader.line, message: "the header has no column \"{column}\"" }
-    if headings[position + 1..].has(column) {
+    if position is none and not optional.has(column) {
+      fail Mistake { line: reader.line, message: "the header has no column \"{column}\"" }
+    }
+
+    if position is some(first) and headings[first + 1..].has(column) {
       fail malformed(csv.ParseError { line: reader.line, kind: :duplicate_column })
     }
 
@@ -81,7 +92,7 @@ pub fn Sheet.next(edit self) -> List<Text>? {
     fail malformed(csv.ParseError { line: @reader.line, kind: :wrong_cell_count })
   }
 
-  @positions.map(position => copy @reader.row[position])
+  @positions.map(position => if position is some(at) { copy @reader.row[at] } else { "" })
 }
 
 // The line on which the latest row starts.

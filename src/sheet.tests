@@ -1,7 +1,7 @@
 import random
 
-fn rows_of(file: [u8]) -> List<Text> {
-  var rows = List<Text>(), input = Sheet(file, ["id", "note"])
+fn rows_of(file: [u8], optional: [Text] = []) -> List<Text> {
+  var rows = List<Text>(), input = Sheet(file, ["id", "note"], optional)
   while input.next() is some(cells) { rows.push("{input.line()}: {cells.join("/")}") }
   rows
 }
@@ -92,6 +92,15 @@ test "a missing column is a mistake, even in an empty file" {
     line: 1,
     message: "the header has no column \"id\"",
   }
+}
+
+test "an optional column is read if it's there, and is empty if it isn't" {
+  expect rows_of("note,ID\ndog,a\n", optional: ["id"]) == ["2: a/dog"]
+  expect rows_of("note,route\ndog,7\n", optional: ["id"]) == ["2: /dog"]
+}
+
+test "an optional column can't be repeated, and doesn't excuse another" {
+  expect rows_of(each("id,note,Id\n", "id,route\n"), optional: ["id"]) fails Mistake { line: 1, .. }
 }
 
 test "a malformed row is a mistake" {
