@@ -13,7 +13,8 @@ import ./sheet { Mistake }
 
 // Gives each meter reader's note a skip or estimate code, or none, and prints a report as CSV.
 data Options {
-  phrases: cli.File,       // a CSV file with the columns phrase, code, rank and negations
+  // a CSV file with the columns phrase, code, rank, negations and maybe exceptions
+  phrases: cli.File,
   notes: cli.FileOrDash?,  // a CSV file with the columns id and note (default: standard input)
 }
 

@@ -3,9 +3,9 @@ import unicode
 import ./ranking { Phrase }
 import ./search
 import ./sheet { Mistake, Sheet }
-import ./words
+import ./words { Word }
 
-const columns: List<Text> = ["phrase", "code", "rank", "negations"]
+const columns: List<Text> = ["phrase", "code", "rank", "negations", "exceptions"]
 
 spec fn is_filled(cells: [List<u8>]) -> Bool {
   not every cell in cells {
@@ -27,7 +27,7 @@ pub fn read(file: [u8]) -> List<Phrase> {
   }
 
   var phrases = List<Phrase>(), line_by_key = Map<Text, Int>()
-  var input = Sheet(file, columns)
+  var input = Sheet(file, columns, optional: ["exceptions"])
   while input.next() is some(cells) {
     spec done = given.size - input.remaining().size
 
@@ -70,7 +70,9 @@ fn read_row(line: Int, cells: [Text]) -> Phrase {
   }
 
   negations = unicode.words(cells[3]).map(typed => read_negation(line, typed))
-  Phrase { text, code, rank, negations }
+  pieces = cells[4].split(';').filter(piece => not piece.is_blank())
+  exceptions = pieces.map(piece => read_exception(line, unicode.trim(piece)))
+  Phrase { text, code, rank, negations, exceptions: Frozen.of(exceptions) }
 }
 
 // Anything but a single word, such as "no|not", would never cancel its phrase.
@@ -81,4 +83,21 @@ fn read_negation(line: Int, typed: Str) -> Text {
     line,
     message: "the negation \"{typed}\" isn't one word (put only spaces between negations)",
   }
+}
+
+// Unlike in a phrase, a line break here ends a clause, since it may stand for a missing semicolon.
+fn read_exception(line: Int, typed: Str) -> List<Word> {
+  remark = words.split(typed)
+  if remark.is_empty() {
+    fail Mistake { line, message: "the exception \"{typed}\" has no words" }
+  }
+
+  if remark.any(word => word.clause != remark[0].clause) {
+    fail Mistake {
+      line,
+      message: "the exception \"{typed}\" has a clause end inside it (put ; between exceptions)",
+    }
+  }
+
+  remark
 }

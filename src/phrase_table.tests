@@ -32,3 +32,44 @@ test "a phrase can't be listed twice, however it's typed" {
     message: "the phrase \"Gate-Locked.\" is already on line 2",
   }
 }
+
+fn exceptions_in(cell: Str) -> List<Text> {
+  phrases = read("phrase,code,rank,negations,exceptions\nleak,S01,1,no,\"{cell}\"\n")
+  phrases[0].exceptions.value.map(remark => remark.map(word => word.text).join(" "))
+}
+
+test "semicolons divide exceptions, and blank pieces are skipped" {
+  expect exceptions_in("; No  ACCESS ;; \u{a0};\nno-one home\r\n;") == ["no access", "no one home"]
+  expect exceptions_in(each("", " ", ";")).is_empty()
+}
+
+test "an exception needn't have a negation, and may be repeated" {
+  expect exceptions_in("west side; west side") == ["west side", "west side"]
+}
+
+test "an exception needs a word" {
+  expect exceptions_in("no key; ??") fails Mistake {
+    line: 2,
+    message: "the exception \"??\" has no words",
+  }
+}
+
+test "an exception can't have a clause end inside it" {
+  gap = each(", ", ". ", "\n", "\r\n", "\u{2028}", " - ", " but ", "；")
+  expect exceptions_in("no answer; no access{gap}no key") fails Mistake { line: 2, .. }
+}
+
+test "a clause end at an exception's edge isn't inside it, and nor is a number's point" {
+  expect exceptions_in("(no key).; but no access; no 1.5") == ["no key", "but no access", "no 1.5"]
+}
+
+test "a row that has only exceptions isn't blank" {
+  expect read("phrase,code,rank,negations,exceptions\n,,,,\n,,,,no key\n") fails Mistake {
+    line: 3,
+    message: "the phrase has no words",
+  }
+}
+
+test "a table can't have two columns of exceptions" {
+  expect read("exceptions,phrase,code,rank,negations,Exceptions\n") fails Mistake { line: 1, .. }
+}

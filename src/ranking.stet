@@ -1,7 +1,18 @@
 // The rank rule: which of the phrases in a note decides its code.
+import ./words { Word }
 
 // A row of the analysts' table. Its negations are spelled as `words.split` spells words.
-pub data Phrase { text: Text, code: Text, rank: Int, negations: List<Text> = [] }
+pub data Phrase {
+  text: Text,
+  code: Text,
+  rank: Int,
+  negations: List<Text> = [],
+  exceptions: Exceptions = Frozen.of([]),
+}
+
+// The words of each remark, such as "no access", whose "no" isn't about a row's phrase. They're
+// frozen so that every occurrence of the phrase can share them.
+pub type Exceptions = Frozen<List<List<Word>>>
 
 // A place where a note has a phrase. It covers the note's words from `start` up to `end`.
 pub data Occurrence { phrase: Phrase, start: Size, end: Size }
