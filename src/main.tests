@@ -37,6 +37,21 @@ test "the spec's examples, from a file or standard input" with scenarios {
   })
 }
 
+test "the example table keeps a hazard that follows the no of another remark" with scenarios {
+  with_tool(() => {
+    notes = "id,note\n1,no access due to leak\n2,no key dog loose\n3,no answer gate locked\n"
+    expect run_command("table", input: notes) == CommandResult {
+      stdout: """
+        id,code,decided_by,overruled,cancelled
+        1,SKIP-HAZARD,leak [SKIP-HAZARD rank 100 word 5],no access [SKIP-ACCESS rank 60 word 1],
+        2,SKIP-DOG,dog loose [SKIP-DOG rank 90 word 3],dog [SKIP-DOG rank 40 word 3],
+        3,SKIP-LOCKED,gate locked [SKIP-LOCKED rank 70 word 3],,
+
+        """,
+    }
+  })
+}
+
 test "a mistake in either file exits with 1, and prints no rows" with scenarios {
   with_tool(() => {
     write_file("bad", "{example_table}Dog,SKIP-OTHER,5,\n")

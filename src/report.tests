@@ -10,9 +10,11 @@ const phrases = """
 
 const header = "id,code,decided_by,overruled,cancelled\n"
 
-fn report_on(rows: Str) -> Text {
-  code_notes(Finder(phrase_table.read(phrases)), "id,note\n{rows}")
+fn report_with(table_file: Str, notes: Str) -> Text {
+  code_notes(Finder(phrase_table.read(table_file)), notes)
 }
+
+fn report_on(rows: Str) -> Text { report_with(phrases, "id,note\n{rows}") }
 
 test "a row has the phrase that decided, those it overruled and those that were cancelled" {
   expect report_on(`7,"gate locked, no leak, dog loose"`)
@@ -50,4 +52,85 @@ test "a number sign isn't the word no, and a trademark sign isn't part of a word
       + "2,LEAK,leak [LEAK rank 99 word 4],,\n"
       + "3,LOOSE,dog loose [LOOSE rank 90 word 1],dog [DOG rank 50 word 1],\n"
       + "4,DOG,dog [DOG rank 50 word 1],,\n"
+}
+
+test "the words of a row's exceptions aren't negations for that row, though others still are" {
+  table_file = """
+    phrase,code,rank,negations,exceptions
+    leak,HAZ,100,no not,no access; no one home
+    dog,DOG,40,no,no one home
+    no access,ACC,60,,
+    """
+
+  notes = """
+    id,note
+    1,no access due to leak
+    2,NO-ACCESS leak
+    3,no one home dog in yard
+    4,no access dog in yard
+    5,no access no sign of leak
+    6,no dog no access leak
+    7,"no one, home"
+    """
+
+  expect report_with(table_file, notes) == header + """
+    1,HAZ,leak [HAZ rank 100 word 5],no access [ACC rank 60 word 1],
+    2,HAZ,leak [HAZ rank 100 word 3],no access [ACC rank 60 word 1],
+    3,DOG,dog [DOG rank 40 word 4],,
+    4,ACC,no access [ACC rank 60 word 1],,dog [DOG rank 40 word 3]
+    5,ACC,no access [ACC rank 60 word 1],,leak [HAZ rank 100 word 6]
+    6,ACC,no access [ACC rank 60 word 3],,leak [HAZ rank 100 word 5]; dog [DOG rank 40 word 2]
+    7,,,,
+
+    """
+}
+
+test "an exception may overlap the phrase, but the word just before it always cancels" {
+  table_file = """
+    Exceptions,phrase,code,rank,negations
+    ; Meter No ;; no leak; not only leak; west side;,leak,HAZ,100,no not
+    """
+
+  notes = """
+    id,note
+    1,meter no 12 leak
+    2,meter no leak
+    3,no leak
+    4,not only leak
+    5,not only a leak
+    6,"meter, no 12 leak"
+    7,no leak or leak
+    """
+
+  expect report_with(table_file, notes) == header + """
+    1,HAZ,leak [HAZ rank 100 word 4],,
+    2,,,,leak [HAZ rank 100 word 3]
+    3,,,,leak [HAZ rank 100 word 2]
+    4,HAZ,leak [HAZ rank 100 word 3],,
+    5,,,,leak [HAZ rank 100 word 4]
+    6,,,,leak [HAZ rank 100 word 4]
+    7,HAZ,leak [HAZ rank 100 word 4],,leak [HAZ rank 100 word 2]
+
+    """
+}
+
+test "a table with no exceptions lets any earlier negation cancel, and a note may have signs" {
+  table_file = """
+    phrase,code,rank,negations
+    leak,HAZ,100,no
+    no access,ACC,60,
+    pressure 10,LOW,50,
+    """
+
+  notes = """
+    id,note
+    1,no access due to leak
+    2,pressure >10
+    """
+
+  expect report_with(table_file, notes) == header + """
+    1,ACC,no access [ACC rank 60 word 1],,leak [HAZ rank 100 word 5]
+    2,LOW,pressure 10 [LOW rank 50 word 1],,
+
+    """
 }
