@@ -38,7 +38,14 @@ table Gap | text: Str | shown: Str | ends_clause: Bool {
 
 // A word of a note or a phrase, with what comes before it.
 data Typed { gap: Gap, token: Token, in_capitals: Bool = false }
-data Row { phrase: List<Typed>, code: Text, rank: Int, negations: List<Token> }
+
+data Row {
+  phrase: List<Typed>,
+  code: Text,
+  rank: Int,
+  negations: List<Token>,
+  exceptions: List<List<Typed>>,
+}
 
 fn Typed.word(self) -> Text {
   if @in_capitals { @token.text.upper_ascii() } else { @token.text }
@@ -67,10 +74,26 @@ fn is_at(phrase: [Typed], note: [Typed], start: Int) -> Bool {
   true
 }
 
+// Marks each word of the note that's in one of the row's exceptions.
+fn excepted_words(row: Row, note: [Typed]) -> List<Bool> {
+  var marks = List.filled(note.size, false)
+  for remark in row.exceptions {
+    for start in 0..note.size {
+      if not is_at(remark, note, start) { continue }
+      for at in start..start + remark.size { marks[at] = true }
+    }
+  }
+
+  marks
+}
+
 fn is_cancelled(row: Row, note: [Typed], start: Int) -> Bool {
+  is_excepted = excepted_words(row, note)
   for at in reverse 0..start {
     if note[at + 1].begins_clause() { return false }
-    if row.negations.has(note[at].token) { return true }
+    if row.negations.has(note[at].token) and (at == start - 1 or not is_excepted[at]) {
+      return true
+    }
   }
 
   false
@@ -105,10 +128,14 @@ fn expected_cells(rows: [Row], note: [Typed]) -> List<Text> {
 }
 
 fn actual_rows(rows: [Row], notes: [List<Typed>]) -> List<List<Text>> {
-  var table_file = "phrase,code,rank,negations\n", notes_file = "id,note\n"
+  has_column = rows.any(row => not row.exceptions.is_empty())
+  var table_file = "phrase,code,rank,negations", notes_file = "id,note\n"
+  table_file.add(if has_column { ",exceptions\n" } else { "\n" })
   for row in rows {
     negations = row.negations.map(token => token.text).join(" ")
-    table_file.add("\"{written(row.phrase)}\",{row.code},{row.rank},{negations}\n")
+    table_file.add("\"{written(row.phrase)}\",{row.code},{row.rank},{negations}")
+    exceptions = row.exceptions.map(remark => written(remark)).join(";")
+    table_file.add(if has_column { ",\"{exceptions}\"\n" } else { "\n" })
   }
 
   for id, note in notes { notes_file.add("{id},\"{written(note)}\"\n") }
@@ -132,8 +159,22 @@ fn draw_words(edit rng: random.Rng, from: [Token], count: Int) -> List<Typed> {
   all
 }
 
+// Draws up to seven exceptions of one to three words. They're taken from the notes so that they're
+// often found, but get new gaps. The table would refuse one that has a clause end inside it.
+fn draw_exceptions(edit rng: random.Rng, notes: [List<Typed>]) -> List<List<Typed>> {
+  var remarks = List<List<Typed>>()
+  all = notes.flat_map(note => copy note)
+  for _ in 0..rng.below(8) {
+    length = 1 + rng.below(3)
+    start = rng.below(all.size - length + 1)
+    remarks.push(all[start..start + length].flat_map(it => draw_words(edit rng, [it.token], 1)))
+  }
+
+  remarks.filter(remark => not remark[1..].any(it => it.begins_clause()))
+}
+
 // Draws up to 40 different phrases of one to three words, with only three ranks so that many tie.
-fn draw_table(edit rng: random.Rng, from: [Token]) -> List<Row> {
+fn draw_table(edit rng: random.Rng, from: [Token], notes: [List<Typed>]) -> List<Row> {
   var rows = List<Row>()
   for number in 0..rng.below(41) {
     length = 1 + rng.below(3)
@@ -144,7 +185,8 @@ fn draw_table(edit rng: random.Rng, from: [Token]) -> List<Row> {
       continue
     }
 
-    rows.push(Row { phrase, code: "C{number}", rank: rng.below(3), negations })
+    exceptions = draw_exceptions(edit rng, notes)
+    rows.push(Row { phrase, code: "C{number}", rank: rng.below(3), negations, exceptions })
   }
 
   rows
@@ -155,22 +197,25 @@ fn draw_day(edit rng: random.Rng) -> (List<Row>, List<List<Typed>>) {
   tokens = draw_tokens(edit rng, Token.all, 5)
   var notes = List<List<Typed>>()
   for length in 0..10 { notes.push(draw_words(edit rng, tokens, length)) }
-  (draw_table(edit rng, tokens), notes)
+  (draw_table(edit rng, tokens, notes), notes)
 }
 
-test "the report matches the model, in any order of the table's rows" (
+test "the report matches the model, in any order of the table's rows and of their exceptions" (
   seed: u64,
   other_notes: List<List<Typed>>,
 ) {
   var rng = random.new(seed)
   (drawn_rows, drawn_notes) = draw_day(edit rng)
   notes = drawn_notes + other_notes
-  var rows = drawn_rows, expected = List<List<Text>>()
-  for id, note in notes { expected.push(["{id}"] + expected_cells(rows, note)) }
+  for first_order in [drawn_rows, drawn_rows.map(row => Row { ..row, exceptions: [] })] {
+    var rows = copy first_order, expected = List<List<Text>>()
+    for id, note in notes { expected.push(["{id}"] + expected_cells(rows, note)) }
 
-  expect actual_rows(rows, notes) == expected
-  rng.shuffle(edit rows)
-  expect actual_rows(rows, notes) == expected
+    expect actual_rows(rows, notes) == expected
+    rng.shuffle(edit rows)
+    for edit row in rows { rng.shuffle(edit row.exceptions) }
+    expect actual_rows(rows, notes) == expected
+  }
 }
 
 // The comparison above would still pass if its draws stopped reaching the cases that it's for.
@@ -198,4 +243,39 @@ test "the drawn notes have each hard kind of phrase, both standing and cancelled
   expect found.any(phrase => as_read(phrase[1..]).any(it => it.gap.ends_clause))
   expect found.any(phrase => phrase[1..].any(it => it.token is :but and not it.gap.ends_clause))
   expect found.any(phrase => phrase.size == 3)
+}
+
+// What became of a phrase that has one of its negations earlier in the clause, inside an exception.
+type Fate = saved | cancelled_by_neighbor | cancelled_by_another
+
+// Only exceptions of several words count here, since they're the harder ones to find.
+fn fate_of(row: Row, note: [Typed], start: Int) -> Fate? {
+  longer = row.exceptions.filter(remark => remark.size > 1)
+  is_excepted = excepted_words(Row { ..row, exceptions: longer }, note)
+  clause_start = note[..start + 1].find_last_where(it => it.begins_clause()) else 0
+  for at in reverse clause_start..start {
+    if not row.negations.has(note[at].token) or not is_excepted[at] { continue }
+    if not is_cancelled(row, note, start) { return :saved }
+    return if at == start - 1 { :cancelled_by_neighbor } else { :cancelled_by_another }
+  }
+
+  none
+}
+
+test "the drawn notes have excepted negations, before phrases that stand and that don't" {
+  var rng = random.new(1), fates = Set<Fate>()
+  for _ in 0..50 {
+    (rows, notes) = draw_day(edit rng)
+    for note in notes {
+      for start in 0..note.size {
+        for row in rows {
+          if is_at(row.phrase, note, start) and fate_of(row, note, start) is some(fate) {
+            fates.add(fate)
+          }
+        }
+      }
+    }
+  }
+
+  expect fates.size == Fate.all.size
 }
