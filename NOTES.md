@@ -1,32 +1,33 @@
 # Notes
 
 ## Open questions about the spec
-- **Does the "no" of one phrase negate the next?** Here it does, by the letter of the spec. With the
-  example table, "no access due to leak" gets SKIP-ACCESS and its leak is cancelled. The other way
-  is that a word of a phrase that was found negates nothing.
 - **Do `•` and `。` end a clause?** Here they don't, so "no dog • leak" reports no leak.
 - **Should a symbol in a phrase count?** Here it doesn't, so the phrase "pressure <10" matches
   "pressure >10". The other ways are to match symbols, or to refuse such a phrase.
 - **Is a backtick an apostrophe?** Here it isn't, so "don't" cancels nothing if it's typed with one.
 
 ## Rules that must always hold
-1. A phrase with one of its negation words earlier in the same clause never sets the code.
+1. A phrase is cancelled exactly when one of its negations is earlier in its clause, and is either
+   the word just before it or outside all of that row's exceptions. A cancelled phrase never sets
+   the code.
 2. Every phrase in a note is considered, even where phrases overlap, and the highest rank decides.
    Between equal ranks, the phrase that starts earlier decides.
 3. A note gets no code only if it has no phrase that still stands, and never gets the code of a
    phrase that it doesn't have.
-4. A note's code depends only on that note and the table, and never on the order of the table's
-   rows or on the other notes.
+4. A note's code depends only on that note and the table, and never on the other notes. The report
+   never depends on the order of the table's rows, or of a cell's exceptions.
 5. The report lists each phrase that was found once: as deciding, overruled or cancelled.
 6. Billing gets one row for every note, in the order given. If either file has a mistake, it gets
    no rows at all.
+7. Adding an exception never cancels a phrase that stood, and never changes whether another row's
+   phrase stands.
 
 ## Other rules that a user would notice
 - Only the marks that README.md lists, a line break and the word "but" end a clause. So "no dog or
   leak", "no dog and gate locked" and "no dog / leak" report neither phrase, while "no vis. leak"
   and "no (visible) leak" report a leak.
-- "No" is a negation before a number too, so "meter no 12 leak" has its leak cancelled. "Meter no.
-  12 leak" doesn't.
+- "No" is a negation before a number too, unless an exception covers it. So "meter no 12 leak" has
+  its leak cancelled, and "meter no. 12 leak" doesn't.
 - A negation is one word. The cell "no sign of" is three of them, and gets no warning.
 - The notes must be well-formed CSV. One unquoted `5" pipe` gets the whole day refused. A stray
   quote that opens a note, with another that ends a later one, makes one note of the lines between.
@@ -44,7 +45,12 @@
   "1½" is "11/2".
 - A phrase matches across the end of a clause only if it has one in the same place, as "locked but
   readable" does. Only a negation in its first clause can cancel it.
-- In the table, a line break inside a phrase is only spacing, and doesn't end a clause.
+- In the table, a line break inside a phrase is only spacing, and doesn't end a clause. Inside an
+  exception it's a mistake.
+- An exception may begin with "but", or have a mark such as a full stop before its first word or
+  after its last, since those aren't inside it. It may be listed twice.
+- An exception covers its words even where it overlaps the row's phrase, or runs on past it.
+- A row that has exceptions and nothing else isn't blank, and is refused.
 - A phrase's own words don't cancel it, so "no access" may list "no" as a negation.
 - A second negation doesn't undo the first.
 - Each place where a note has a phrase is judged and reported by itself, so "no leak at meter, leak

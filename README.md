@@ -23,6 +23,9 @@ Both are UTF-8 CSV with a header. Columns may be in any order, and other columns
 - **The table** has `phrase`, `code`, `rank` and `negations`. A rank is a whole number, and the
   largest is the highest. Negations are single words with spaces between them, such as
   `no not w/o`, or nothing. A phrase may be listed only once.
+- **The table may also have** `exceptions`: remarks whose "no" isn't about that row's phrase, with
+  semicolons between them, such as `no access; no key; no one home`. Each needs a word, and can't
+  have a clause end inside it. One that has none of its row's negations does nothing.
 - **The notes** have `id` and `note`. If the file is left out or is `-`, they're read from standard
   input.
 
@@ -34,7 +37,12 @@ the program that reads the output closes the pipe early, it's 141.
 1. Phrases match whole words, whatever their case or spacing, so `est` isn't found in "west".
 2. A phrase is cancelled if one of its own negations comes earlier in the same clause. A clause ends
    at any of `, ; : . ! ? | ( ) [ ]`, at a dash or a line break, and before the word "but".
-3. Of the phrases that remain, overlapping or not, the highest rank decides. A tie goes to the one
+3. But where the note has one of a row's exceptions, those words aren't negations for that row. So
+   with the example table, "no access due to leak" has a leak, and "no access no sign of leak"
+   doesn't. The word just before the phrase is never excepted: with the exception `meter no`, "meter
+   no 12 leak" has a leak, and "meter no leak" doesn't. An exception is found as a phrase is, but
+   sets no code and isn't reported.
+4. Of the phrases that remain, overlapping or not, the highest rank decides. A tie goes to the one
    that starts earlier, and then to the longer one.
 
 A code is only a label, so a skip code beats an estimate code only if its rank says so. NOTES.md has
@@ -43,7 +51,8 @@ the finer points.
 ## Limits
 - "And", "or" and a slash don't end a clause, so "no dog / leak" has its leak cancelled. Every full
   stop outside a number does end one, so "no vis. leak" has a leak.
-- "No" before a number is a negation, so "meter no 12 leak" has its leak cancelled.
+- "No" before a number is a negation unless an exception covers it, so "meter no 12 leak" has its
+  leak cancelled.
 - Each word of the negations cell is a negation by itself. So "no sign of" is three, and cancels
   the leak in "smell of leak".
 - The notes must be well-formed CSV, or the whole day is refused. A quoted note runs to its closing
@@ -54,8 +63,9 @@ the finer points.
 clauses:
 - Every phrase is found wherever a note has its words, divided into clauses in the same way, and
   nowhere else. Each place is counted once, overlapping or not, as either standing or cancelled.
-- A phrase is cancelled exactly when one of its negations is earlier in its clause. A cancelled
-  phrase never sets the code, and the code is the same as if it hadn't been found.
+- A phrase is cancelled exactly when one of its negations is earlier in its clause, and is
+  either the word just before it or outside all of that row's exceptions. A cancelled phrase never
+  sets the code, and the code is the same as if it hadn't been found.
 - A note gets a code exactly when some phrase isn't cancelled. It's the code of such a phrase, and
   no other such phrase has a higher rank, or the same rank and an earlier start.
 - The standing phrases and the cancelled ones are each in order: by rank, then start, then length.
@@ -75,7 +85,7 @@ that it makes on every run.
 **Only tested:**
 - Splitting text into words and clauses, and ignoring case. Of this, it's only proved that no word
   is empty or has a space or a `|`.
-- Turning a table row's cells into its phrase, code, rank and negations.
+- Turning a table row's cells into its phrase, code, rank, negations and exceptions.
 - Which files are accepted and which are refused, and the messages and line numbers.
 - Writing the two lists into the report's last three columns.
 - Opening and reading the files that the command line names, noticing lost output, and the other

@@ -54,7 +54,7 @@ test "the example table keeps a hazard that follows the no of another remark" wi
 
 test "a mistake in either file exits with 1, and prints no rows" with scenarios {
   with_tool(() => {
-    write_file("bad", "{example_table}Dog,SKIP-OTHER,5,\n")
+    write_file("bad", "{example_table}Dog,SKIP-OTHER,5,,\n")
     expect run_command("bad notes")
       == refusal(1, "bad, line 9: the phrase \"Dog\" is already on line 4")
     expect run_command("table bad") == refusal(1, "bad, line 1: the header has no column \"id\"")

@@ -1,9 +1,15 @@
 import ./ranking { Phrase }
 
 // Returns whether a phrase that "no" and "not" negate is cancelled if it starts at this word.
-fn is_cancelled(note: Str, start: Size) -> Bool {
-  phrase = Phrase { text: "leak", code: "LEAK", rank: 1, negations: ["no", "not"] }
-  Clauses(words.split(note)).cancels(Occurrence { phrase, start, end: start + 1 })
+fn is_cancelled(note: Str, start: Size, exceptions: [Text] = []) -> Bool {
+  var clauses = Clauses(words.split(note))
+  clauses.cancels(leak_at(start, exceptions))
+}
+
+fn leak_at(start: Size, remarks: [Text]) -> Occurrence {
+  exceptions = Frozen.of(remarks.map(remark => words.split(remark)))
+  phrase = Phrase { text: "leak", code: "LEAK", rank: 1, negations: ["no", "not"], exceptions }
+  Occurrence { phrase, start, end: start + 1 }
 }
 
 test "a negation cancels from anywhere earlier in the clause" {
@@ -25,4 +31,32 @@ test "only the phrase's own negation words cancel, and only as whole words" {
 
 test "a phrase that begins with a negation word doesn't cancel itself" {
   expect not is_cancelled("no access", 0)
+}
+
+test "an exception is found as whole words, and not across a clause's end" {
+  expect not is_cancelled("Meter-No 12 leak", 3, ["meter no"])
+  expect is_cancelled("ammeter no 12 leak", 3, ["meter no"])
+  expect is_cancelled("meter (no 12 leak", 3, ["meter no"])
+}
+
+test "an exception may reach past the phrase, but not past the note's end" {
+  expect not is_cancelled("not a leak test", 2, ["not a leak test"])
+  expect is_cancelled("not a leak", 2, ["not a leak test"])
+}
+
+test "exceptions that overlap each cover their own words" {
+  expect not is_cancelled("no key not home leak", 4, ["no key", "key not home"])
+  expect is_cancelled("no key not home leak", 4, [each("no key", "key not home")])
+}
+
+test "what's remembered of one row or place doesn't change the answer for another" {
+  var clauses = Clauses(words.split("no key leak no access leak, no key leak"))
+  for _ in 0..2 {
+    expect clauses.cancels(leak_at(5, ["no key"]))
+    expect not clauses.cancels(leak_at(2, ["no key"]))
+    expect not clauses.cancels(leak_at(5, ["no key", "no access"]))
+    expect clauses.cancels(leak_at(2, ["no access"]))
+    expect not clauses.cancels(leak_at(8, ["no key"]))
+    expect clauses.cancels(leak_at(8, ["no access"]))
+  }
 }

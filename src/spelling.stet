@@ -21,6 +21,22 @@ pub spec fn is_at(phrase: [Word], note: [Word], start: Int) -> Bool {
   }
 }
 
+// Tries a single place, where the searcher would try them all.
+pub fn matches_at(phrase: [Word], note: [Word], start: Size) -> Bool {
+  claim result == is_at(phrase, note, start)
+
+  if start + phrase.size > note.size { return false }
+  for i, wanted in phrase {
+    if note[start + i].text != wanted.text { return false }
+    if i == 0 { continue }
+
+    has_break = note[start + i].clause != note[start + i - 1].clause
+    if has_break != (wanted.clause != phrase[i - 1].clause) { return false }
+  }
+
+  true
+}
+
 pub fn spell(all: [Word]) -> Spelling {
   claim spells(result, all)
 

@@ -42,11 +42,15 @@ pub fn decide(words: [Word], found: [Occurrence]) -> Verdict {
   claim result.standing == ranking.ranked(found.filter(each => not is_negated(words, each)))
   claim result.cancelled == ranking.ranked(found.filter(each => is_negated(words, each)))
 
-  clauses = Clauses(words)
-  Verdict {
-    standing: ranking.ranked(found.filter(each => not clauses.cancels(each))),
-    cancelled: ranking.ranked(found.filter(each => clauses.cancels(each))),
+  var clauses = Clauses(words), standing = List<Occurrence>(), cancelled = List<Occurrence>()
+  for at, it in found {
+    invariant standing == found[..at].filter(each => not is_negated(words, each))
+    invariant cancelled == found[..at].filter(each => is_negated(words, each))
+
+    if clauses.cancels(it) { cancelled.push(it) } else { standing.push(it) }
   }
+
+  Verdict { standing: ranking.ranked(standing), cancelled: ranking.ranked(cancelled) }
 }
 
 // The order of the table's rows could only show in the order that phrases are found.
