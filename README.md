@@ -66,6 +66,8 @@ clauses:
 - A phrase is cancelled exactly when one of its negations is earlier in its clause, and is
   either the word just before it or outside all of that row's exceptions. A cancelled phrase never
   sets the code, and the code is the same as if it hadn't been found.
+- Giving a row more exceptions never cancels its phrase where it stood, and never changes where
+  another row's phrase stands.
 - A note gets a code exactly when some phrase isn't cancelled. It's the code of such a phrase, and
   no other such phrase has a higher rank, or the same rank and an earlier start.
 - The standing phrases and the cancelled ones are each in order: by rank, then start, then length.

@@ -1,7 +1,9 @@
 // Codes one note from its text. The claims here are the spec's rules in full, from the table's
 // phrases to the code.
+part proofs/exceptions
+
 import ./negation { is_negated }
-import ./ranking { Occurrence, beats }
+import ./ranking { Occurrence, Phrase, beats }
 import ./search { Finder, occurs }
 import ./verdict { Verdict }
 import ./words { Word }
