@@ -71,7 +71,8 @@ clauses:
 - A note gets a code exactly when some phrase isn't cancelled. It's the code of such a phrase, and
   no other such phrase has a higher rank, or the same rank and an earlier start.
 - The standing phrases and the cancelled ones are each in order: by rank, then start, then length.
-- Tables with the same phrases in any order give a note the same code, and the same two lists.
+- Tables with the same phrases in any order give a note the same code, and the same two lists. So
+  do tables that differ only in the order of a cell's exceptions.
 - The table has one phrase for each row that isn't blank. Each has a word and a code, and none is
   there twice.
 - Read back as CSV, the report has its header and then one row for each note, in the file's order.
