@@ -101,3 +101,7 @@ end.
 Both files and the report are held in memory. Half a million notes against 20,000 phrases take
 1.5 to 7 seconds and 100 to 200 MB, more as the phrases vary and the notes have more of them. At
 worst, the search takes time in proportion to a note's length times that of the longest phrase.
+
+Exceptions add little, if a row has a few. They're tried one by one, so 2,000 on a row that every
+note has add about 7 seconds. A clause may be read once for each different cell of exceptions among
+its phrases, which takes 4 seconds for a single clause with 20,000 of them.

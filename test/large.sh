@@ -1,5 +1,6 @@
 #!/bin/sh
-# Runs the built program, $PROGRAM, on a large day and on one huge clause.
+# Runs the built program, $PROGRAM, on a large day and on one huge clause, without exceptions and
+# with them.
 set -eu
 
 awk 'BEGIN {
@@ -35,3 +36,22 @@ awk 'BEGIN {
 "$PROGRAM" table long > out
 test "$(tail -n 1 out | cut -d, -f1,2)" = 1,F5
 test "$(tr ';' '\n' < out | grep -c 'leak \[LEAK')" = 500000
+
+# Every row has exceptions, and every note's leak is saved by one.
+sed '1s/$/,exceptions/; 2,$s/$/,no access; no key; no answer/' table > excepting
+sed 's/no leak/no access to leak/' notes > saved
+"$PROGRAM" excepting saved > out
+test "$(cut -d, -f2 out | grep -cx LEAK)" = 500000
+
+# One clause has a quarter of a million excepted negations, and every phrase of the table. Only the
+# last leak comes after a "no" that isn't excepted.
+awk 'BEGIN {
+  printf "id,note\n1,"
+  for (i = 0; i < 250000; i++) printf " no key leak"
+  for (i = 0; i < 20000; i++) printf " fault %d", i
+  print " no sign of leak"
+}' > long
+"$PROGRAM" excepting long > out
+test "$(tail -n 1 out | cut -d, -f1,2)" = 1,LEAK
+test "$(tail -n 1 out | cut -d, -f4 | tr ';' '\n' | wc -l)" -eq 269999
+test "$(tail -n 1 out | cut -d, -f5)" = 'leak [LEAK rank 100000 word 790004]'
