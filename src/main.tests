@@ -63,6 +63,33 @@ test "a mistake in either file exits with 1, and prints no rows" with scenarios 
   })
 }
 
+test "a sign in a phrase or an exception is a mistake, and so is a comma in an exception"
+    with scenarios {
+  with_tool(() => {
+    heading = "phrase,code,rank,negations"
+    write_file("low", "{heading}\nleak,HAZ,100,no\npressure <10,LOW,50,\n")
+    expect run_command("low notes") == refusal(
+      1,
+      "low, line 3: the phrase \"pressure <10\" has the sign <, but signs aren't matched",
+    )
+
+    write_file("high", "{heading},exceptions\nleak,HAZ,100,no,no access; no ≥ 5\n")
+    expect run_command("high notes") == refusal(
+      1,
+      "high, line 2: the exception \"no ≥ 5\" has the sign ≥, but signs aren't matched",
+    )
+
+    write_file(
+      "comma",
+      "{heading},exceptions\ndog,DOG,40,no,no key\nleak,HAZ,100,no,\"no access, no key\"\n",
+    )
+    expect run_command("comma notes") == refusal(
+      1,
+      "comma, line 3: the exception \"no access, no key\" has a clause end inside it (put ; between exceptions)",
+    )
+  })
+}
+
 test "a file that can't be read, or a wrong command line, exits with 2" with scenarios {
   with_tool(() => {
     expect run_command("x notes") == refusal(2, "\"x\": no such file or folder")
