@@ -73,3 +73,40 @@ test "a row that has only exceptions isn't blank" {
 test "a table can't have two columns of exceptions" {
   expect read("exceptions,phrase,code,rank,negations,Exceptions\n") fails Mistake { line: 1, .. }
 }
+
+// The last eight are the first three as other keyboards type them: wide, small, raised and lowered.
+const comparisons = "<>=≤≥≠＜＞＝﹤﹥﹦⁼₌"
+
+test "a comparison is refused wherever a phrase or an exception has it" {
+  sign = comparisons.char_list()[each(0..comparisons.char_count())]
+  typed = each("{sign}", "{sign}10", "psi{sign}10", "psi {sign} 10", "psi 10{sign}")
+  (kind, row) = each(
+    ("phrase", "{typed},LOW,1,,"),
+    ("exception", "leak,HAZ,1,no,{typed}"),
+    ("exception", "leak,HAZ,1,no,no key; {typed}; no access"),
+  )
+  expect read("phrase,code,rank,negations,exceptions\ndog,DOG,1,,\n{row}\n") fails Mistake {
+    line: 3,
+    message: "the {kind} \"{typed}\" has the sign {sign}, but signs aren't matched",
+  }
+}
+
+test "of all symbols and punctuation marks, just the comparisons get a phrase refused" {
+  ranges = unicode.property_ranges(each("Symbol", "Punctuation"))
+    else panic("Unicode has these properties")
+  var misjudged = ""
+  for range in ranges.chunks(2) {
+    for code in range[0]..=range[1] {
+      sign = Char(code)
+      var is_refused = false
+      _ = read_row(2, ["psi {sign}10", "LOW", "1", "", ""]) catch _ { is_refused = true }
+      if is_refused != comparisons.char_list().has(sign) { misjudged.push_char(sign) }
+    }
+  }
+
+  expect misjudged == ""
+}
+
+test "a code, or a column that's ignored, may have a sign" {
+  expect read("phrase,code,rank,negations,why\nlow,P<10,1,,psi<10\n")[0].code == "P<10"
+}
