@@ -2,8 +2,6 @@
 
 ## Open questions about the spec
 - **Do `•` and `。` end a clause?** Here they don't, so "no dog • leak" reports no leak.
-- **Should a symbol in a phrase count?** Here it doesn't, so the phrase "pressure <10" matches
-  "pressure >10". The other ways are to match symbols, or to refuse such a phrase.
 - **Is a backtick an apostrophe?** Here it isn't, so "don't" cancels nothing if it's typed with one.
 
 ## Rules that must always hold
@@ -43,6 +41,8 @@
 - A sign that's drawn with letters, such as №, ™ or the º of "Nº", is a symbol too, so "№ 12" has no
   "no". Other forms of letters and digits count as plain ones, so "ＤＯＧ" is "dog", "m³" is "m3" and
   "1½" is "11/2".
+- The wide and small forms of `< > =`, such as ＜, and a raised or lowered = are refused like the
+  plain signs. Other symbols, such as ≈ and ⩽, only separate words.
 - A phrase matches across the end of a clause only if it has one in the same place, as "locked but
   readable" does. Only a negation in its first clause can cancel it.
 - In the table, a line break inside a phrase is only spacing, and doesn't end a clause. Inside an

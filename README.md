@@ -26,6 +26,8 @@ Both are UTF-8 CSV with a header. Columns may be in any order, and other columns
 - **The table may also have** `exceptions`: remarks whose "no" isn't about that row's phrase, with
   semicolons between them, such as `no access; no key; no one home`. Each needs a word, and can't
   have a clause end inside it. One that has none of its row's negations does nothing.
+- **Signs aren't matched,** so a phrase or an exception that has any of `< > = ≤ ≥ ≠` is a mistake.
+  Notes may have them, and there they only separate words.
 - **The notes** have `id` and `note`. If the file is left out or is `-`, they're read from standard
   input.
 

@@ -58,6 +58,7 @@ fn read_row(line: Int, cells: [Text]) -> Phrase {
   }
 
   text = unicode.words(cells[0]).join(" ")
+  refuse_signs(line, "phrase", text)
   if words.split(text).is_empty() { fail Mistake { line, message: "the phrase has no words" } }
 
   // In the report, an empty code means that a note has none.
@@ -87,6 +88,7 @@ fn read_negation(line: Int, typed: Str) -> Text {
 
 // Unlike in a phrase, a line break here ends a clause, since it may stand for a missing semicolon.
 fn read_exception(line: Int, typed: Str) -> List<Word> {
+  refuse_signs(line, "exception", typed)
   remark = words.split(typed)
   if remark.is_empty() {
     fail Mistake { line, message: "the exception \"{typed}\" has no words" }
@@ -100,4 +102,22 @@ fn read_exception(line: Int, typed: Str) -> List<Word> {
   }
 
   remark
+}
+
+// Symbols only separate words, so "pressure <10" would match "pressure >10".
+fn refuse_signs(line: Int, kind: Str, typed: Str) {
+  for c in typed.chars {
+    if is_comparison(c) {
+      fail Mistake {
+        line,
+        message: "the {kind} \"{typed}\" has the sign {c}, but signs aren't matched",
+      }
+    }
+  }
+}
+
+table is_comparison(c: Char) -> Bool {
+  '<' or '>' or '=' or '≤' or '≥' or '≠'   => true
+  '＜'..='＞' or '﹤'..='﹦' or '⁼' or '₌' => true  // other forms of the first three
+  else                                     => false
 }
