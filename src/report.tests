@@ -134,3 +134,28 @@ test "a table with no exceptions lets any earlier negation cancel, and a note ma
 
     """
 }
+
+test "a backtick between two letters is an apostrophe, in notes and in the table" {
+  table_file = """
+    phrase,code,rank,negations
+    est,EST,10,don't won`t
+    can't read,DIAL,50,
+    leak,HAZ,100,no
+    """
+
+  notes = """
+    id,note
+    1,don`t est
+    2,won't est
+    3,can`t read
+    4,`leak` at valve
+    """
+
+  expect report_with(table_file, notes) == header + """
+    1,,,,est [EST rank 10 word 2]
+    2,,,,est [EST rank 10 word 2]
+    3,DIAL,can't read [DIAL rank 50 word 1],,
+    4,HAZ,leak [HAZ rank 100 word 1],,
+
+    """
+}
