@@ -39,7 +39,7 @@ test "spaces, a hyphen and other symbols only end a word" {
 }
 
 test "no symbol, punctuation mark or emoji adds a word, or becomes part of one" {
-  apostrophes = "'‘’´＇".char_list()
+  apostrophes = "'‘’´＇`\u{ff40}\u{1fef}".char_list()
   ranges = unicode.property_ranges(each("Symbol", "Punctuation", "Extended_Pictographic"))
     else panic("Unicode has these properties")
   var misread = ""
@@ -74,6 +74,23 @@ test "contractions, numbers and one-letter abbreviations are single words" {
 test "punctuation joins only the kinds of character that it's meant to" {
   expect shown("5'a a'5 a.5 5.a a,b a:b 1;2") == "5 a a 5 a | 5 5 | a a | b a | b 1 | 2"
   expect shown("1/a a/1 ab/c a/bc a/b/c") == "1 a a 1 ab c a bc a/b c"
+}
+
+test "every apostrophe joins two letters, and anywhere else only separates words" {
+  mark = each("'", "‘", "’", "ʼ", "´", "＇", "`", "\u{ff40}")
+  letters: List<Text> = ["a", "Z", "é", "я", "Ｔ"]
+  neighbors = letters + ["", "5", " ", ",", "`", "'", "™"]
+  for before in neighbors {
+    for after in neighbors {
+      expected = if letters.has(before) and letters.has(after) {
+        "{shown(before)}'{shown(after)}"
+      } else {
+        shown("{before} {after}")
+      }
+
+      expect shown("{before}{mark}{after}") == expected
+    }
+  }
 }
 
 test "a word keeps the marks that no single character includes" {
