@@ -2,7 +2,6 @@
 
 ## Open questions about the spec
 - **Do `•` and `。` end a clause?** Here they don't, so "no dog • leak" reports no leak.
-- **Is a backtick an apostrophe?** Here it isn't, so "don't" cancels nothing if it's typed with one.
 
 ## Rules that must always hold
 1. A phrase is cancelled exactly when one of its negations is earlier in its clause, and is either
@@ -34,8 +33,9 @@
 - Only ranks order codes. A code is just a label, and a skip code needn't outrank an estimate code.
 - A word is a run of letters and digits, in any script. Accents count, and there's no stemming:
   "dog" matches neither "dogs" nor "dog's", and "can't" doesn't match "cant".
-- Punctuation stays inside a word in contractions (can't, with a straight or a curly apostrophe),
-  numbers (1.5, 1,200, 10:30) and one-letter abbreviations (w/o, n/a).
+- Punctuation stays inside a word in contractions (can't), numbers (1.5, 1,200, 10:30) and
+  one-letter abbreviations (w/o, n/a). An apostrophe may be straight, curly or a backtick, and
+  unless it's between two letters it only separates words.
 - A hyphen that touches both words, a slash or any other symbol separates words but not clauses. So
   "gate-locked" matches "gate locked", and the "no" in "no leak/damage" reaches both.
 - A sign that's drawn with letters, such as №, ™ or the º of "Nº", is a symbol too, so "№ 12" has no

@@ -36,7 +36,8 @@ It's 2 for a wrong command line or a file that can't be read, and 3 if the outpu
 the program that reads the output closes the pipe early, it's 141.
 
 ## How a note is coded
-1. Phrases match whole words, whatever their case or spacing, so `est` isn't found in "west".
+1. Phrases match whole words, whatever their case or spacing, so `est` isn't found in "west". A
+   backtick between two letters is an apostrophe.
 2. A phrase is cancelled if one of its own negations comes earlier in the same clause. A clause ends
    at any of `, ; : . ! ? | ( ) [ ]`, at a dash or a line break, and before the word "but".
 3. But where the note has one of a row's exceptions, those words aren't negations for that row. So

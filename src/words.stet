@@ -54,11 +54,11 @@ pub fn split(text: Str) -> List<Word> {
 // Removes the differences that depend on the keyboard: case, how an accent or an apostrophe was
 // typed, variants such as a no-break space, and invisible characters.
 pub fn normalize(text: Str) -> Text {
-  if text.is_ascii() { return text.lower_ascii() }
+  if text.is_ascii() and not text.has('`') { return text.lower_ascii() }
 
   var visible = ""
   for c in text.chars {
-    if c is '‘' | '’' | 'ʼ' | '´' {
+    if c is '‘' | '’' | 'ʼ' | '´' | '`' | '\u{ff40}' | '\u{1fef}' {
       visible.push('\'')
     } else if is_lettered_sign(c) {
       visible.push(' ')
