@@ -159,3 +159,30 @@ test "a backtick between two letters is an apostrophe, in notes and in the table
 
     """
 }
+
+test "a bullet, and the ideographic stop and comma, end a clause" {
+  table_file = """
+    phrase,code,rank,negations
+    leak,HAZ,100,no
+    dog,DOG,40,no
+    gate locked,LOCK,70,no
+    """
+
+  notes = """
+    id,note
+    1,no dog • leak
+    2,no dog。leak
+    3,no dog、leak
+    4,no dog / leak
+    5,gate • locked
+    """
+
+  expect report_with(table_file, notes) == header + """
+    1,HAZ,leak [HAZ rank 100 word 3],,dog [DOG rank 40 word 2]
+    2,HAZ,leak [HAZ rank 100 word 3],,dog [DOG rank 40 word 2]
+    3,HAZ,leak [HAZ rank 100 word 3],,dog [DOG rank 40 word 2]
+    4,,,,leak [HAZ rank 100 word 3]; dog [DOG rank 40 word 2]
+    5,,,,
+
+    """
+}
