@@ -33,6 +33,8 @@ table Gap | text: Str | shown: Str | ends_clause: Bool {
   dash    | " - "     | " - "      | true
   bracket | "]"       | "]"        | true
   bar     | " | "     | " | "      | true
+  bullet  | " • "     | " • "      | true
+  stop    | "。"      | "。"       | true
   newline | "\n"      | " "        | true
 }
 

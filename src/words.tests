@@ -28,6 +28,30 @@ test "of the ASCII symbols, just those that the README lists end a clause" {
   }
 }
 
+test "of all symbols and punctuation marks, just the listed ones and their forms end a clause" {
+  listed = ",;:.!?|()[]•。、‒–—―⸺⸻".char_list()
+  ranges = unicode.property_ranges(each("Symbol", "Punctuation"))
+    else panic("Unicode has these properties")
+  var misread = ""
+  for range in ranges.chunks(2) {
+    for code in range[0]..=range[1] {
+      sign = Char(code)
+
+      // A sign that's drawn with letters, such as ㏂ for "a.m.", is only a symbol.
+      parts = unicode.nfkc("{sign}").char_list()
+      is_listed = parts.any(c => listed.has(c))
+        and not parts.any(c => unicode.is_letter(c) or unicode.is_digit(c))
+      if shown("no 5{sign}leak").has('|') != is_listed { misread.push_char(sign) }
+    }
+  }
+
+  expect misread == ""
+}
+
+test "a bullet, and the ideographic stop and comma, end a clause even between digits" {
+  expect shown("no 1{each("•", "。", "、", "｡", "､")}200") == "no 1 | 200"
+}
+
 test "a dash ends a clause" {
   dash = each(" - ", "- ", " -", "--", "–", "—", "\u{2012}", "\u{2015}", "\u{2e3a}", "\u{2e3b}")
   expect shown("no dog{dash}gate locked") == "no dog | gate locked"
