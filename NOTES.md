@@ -1,7 +1,7 @@
 # Notes
 
 ## Open questions about the spec
-- **Do `•` and `。` end a clause?** Here they don't, so "no dog • leak" reports no leak.
+None.
 
 ## Rules that must always hold
 1. A phrase is cancelled exactly when one of its negations is earlier in its clause, and is either

@@ -39,7 +39,7 @@ the program that reads the output closes the pipe early, it's 141.
 1. Phrases match whole words, whatever their case or spacing, so `est` isn't found in "west". A
    backtick between two letters is an apostrophe.
 2. A phrase is cancelled if one of its own negations comes earlier in the same clause. A clause ends
-   at any of `, ; : . ! ? | ( ) [ ]`, at a dash or a line break, and before the word "but".
+   at any of `, ; : . ! ? | ( ) [ ] • 。 、`, at a dash or a line break, and before the word "but".
 3. But where the note has one of a row's exceptions, those words aren't negations for that row. So
    with the example table, "no access due to leak" has a leak, and "no access no sign of leak"
    doesn't. The word just before the phrase is never excepted: with the exception `meter no`, "meter

@@ -111,6 +111,7 @@ fn is_hyphen(c: Char) -> Bool { c is '-' | '\u{2010}' }
 table is_clause_mark(c: Char) -> Bool {
   ',' or ';' or ':' or '.' or '!' or '?' or '|' => true
   '(' or ')' or '[' or ']' => true
+  '•' or '。' or '、'      => true
   '\u{2012}'..='\u{2015}' or '\u{2e3a}' or '\u{2e3b}' => true  // dashes of each length
   '\n'..='\r' or '\u{85}' or '\u{2028}' or '\u{2029}' => true
   else                     => false
