@@ -47,6 +47,7 @@ proof fn other_row_occurs(a: Finder, b: Finder, row: Size, note: [Word], it: Occ
   }
 }
 
+// A row's place is still found if the row gains exceptions, and isn't newly negated.
 proof fn still_stands(a: Finder, b: Finder, row: Size, note: [Word], it: Occurrence) {
   require row < a.entries.size, row < b.entries.size
   require keeps_exceptions(a.entries[row].phrase, b.entries[row].phrase)
@@ -58,16 +59,6 @@ proof fn still_stands(a: Finder, b: Finder, row: Size, note: [Word], it: Occurre
   }
 
   claim if it.phrase == a.entries[row].phrase and is_negated(note, moved) { is_negated(note, it) }
-
-  prove if it.phrase == a.entries[row].phrase and occurs(a.entries, note, it) {
-    search.is_place_of(b.entries[row], note, moved)
-  }
-
-  prove every at in 0..note.size {
-    if negation.is_excepted(note, at, a.entries[row].phrase.exceptions) {
-      negation.is_excepted(note, at, moved.phrase.exceptions)
-    }
-  }
 }
 
 // The two tables differ only in the order of each row's exceptions, or in repeating some.
@@ -93,11 +84,12 @@ pub proof fn exception_order_is_ignored(a: Finder, b: Finder, text: Str) {
   is_reported_alike(a, b, text)
   is_reported_alike(b, a, text)
   is_strictly_ranked(a, text)
-  is_strictly_ranked(b, text)
+  is_strictly_ranked(b, text)  // Lists with the same members and no ties can only be equal.
   lists_agree(judge(a, text).standing, judge(b, text).standing)
-  lists_agree(judge(a, text).cancelled, judge(b, text).cancelled)
+  lists_agree(judge(a, text).cancelled, judge(b, text).cancelled)  // It's the same for this list.
 }
 
+// Each of `some_of` is in `all`, but for its exceptions.
 spec fn is_within(some_of: [Occurrence], all: [Occurrence]) -> Bool {
   every it in some_of {
     any other in all { bare(other) == bare(it) }
@@ -138,9 +130,8 @@ proof fn is_strictly_ranked(finder: Finder, text: Str) {
 
   note = words.split(text)
   found = finder.find_all(note)
-  prove ranking.has_one_per_place(found)
   strict_part(found, judge(finder, text).standing)
-  strict_part(found, judge(finder, text).cancelled)
+  strict_part(found, judge(finder, text).cancelled)  // Both lists are parts of what was found.
 }
 
 proof fn strict_part(found: [Occurrence], listed: [Occurrence]) {
