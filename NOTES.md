@@ -21,8 +21,8 @@ None.
 
 ## Other rules that a user would notice
 - Only the marks that README.md lists, a line break and the word "but" end a clause. So "no dog or
-  leak", "no dog and gate locked" and "no dog / leak" report neither phrase, while "no vis. leak"
-  and "no (visible) leak" report a leak.
+  leak", "no dog and gate locked" and "no dog / leak" cancel both phrases, while "no vis. leak"
+  and "no (visible) leak" have a leak.
 - "No" is a negation before a number too, unless an exception covers it. So "meter no 12 leak" has
   its leak cancelled, and "meter no. 12 leak" doesn't.
 - A negation is one word. The cell "no sign of" is three of them, and gets no warning.

@@ -23,9 +23,10 @@ Both are UTF-8 CSV with a header. Columns may be in any order, and other columns
 - **The table** has `phrase`, `code`, `rank` and `negations`. A rank is a whole number, and the
   largest is the highest. Negations are single words with spaces between them, such as
   `no not w/o`, or nothing. A phrase may be listed only once.
-- **The table may also have** `exceptions`: remarks whose "no" isn't about that row's phrase, with
-  semicolons between them, such as `no access; no key; no one home`. Each needs a word, and can't
-  have a clause end inside it. One that has none of its row's negations does nothing.
+- **The table may also have** one column of `exceptions`: remarks whose "no" isn't about that row's
+  phrase, with semicolons between them, such as `no access; no key; no one home`. Blank pieces are
+  skipped. An exception needs a word, and can't have a clause end inside it, such as a comma, a line
+  break or "but". One that has none of its row's negations does nothing.
 - **Signs aren't matched,** so a phrase or an exception that has any of `< > = ≤ ≥ ≠` is a mistake.
   Notes may have them, and there they only separate words.
 - **The notes** have `id` and `note`. If the file is left out or is `-`, they're read from standard
@@ -98,13 +99,13 @@ that it makes on every run.
   exit codes.
 
 Whole reports are compared with a separate model of the spec, on generated notes and shuffled
-tables. Those include "but", words such as can't and 1.5, and phrases that run over a clause's
-end.
+tables, with exceptions and without. Those include "but", words such as can't and 1.5, and phrases
+that run over a clause's end.
 
 Both files and the report are held in memory. Half a million notes against 20,000 phrases take
 1.5 to 7 seconds and 100 to 200 MB, more as the phrases vary and the notes have more of them. At
 worst, the search takes time in proportion to a note's length times that of the longest phrase.
 
-Exceptions add little, if a row has a few. They're tried one by one, so 2,000 on a row that every
-note has add about 7 seconds. A clause may be read once for each different cell of exceptions among
-its phrases, which takes 4 seconds for a single clause with 20,000 of them.
+Exceptions add little, if a row has a few. They're tried one by one, so 2,000 on one row add about 7
+seconds if each of those notes needs them. A clause may be read once for each different cell of
+exceptions among its phrases, which takes 4 seconds for a single clause with 20,000 such cells.
