@@ -4,20 +4,27 @@
 None.
 
 ## Rules that must always hold
-1. A phrase is cancelled exactly when one of its negations is earlier in its clause, and is either
-   the word just before it or outside all of that row's exceptions. A cancelled phrase never sets
-   the code.
+1. A phrase is cancelled exactly when it's negated or cleared, and then never sets the code.
+   - It's negated when one of its negations is earlier in its clause, and is either the word just
+     before it or outside all of that row's exceptions.
+   - It's cleared when one of its row's remarks follows it, in the clause of its last word or the
+     next, with no word inside one of that row's exceptions. A remark that's in the next clause, or
+     whose last word is one of the row's negations, must end its clause.
+   - Nothing but its own row's links, five at most, ever lies between a phrase and the remark that
+     clears it. No link is one of its row's negations.
 2. Every phrase in a note is considered, even where phrases overlap, and the highest rank decides.
    Between equal ranks, the phrase that starts earlier decides.
 3. A note gets no code only if it has no phrase that still stands, and never gets the code of a
    phrase that it doesn't have.
 4. A note's code depends only on that note and the table, and never on the other notes. The report
-   never depends on the order of the table's rows, or of a cell's exceptions.
+   never depends on the order of the table's rows, or of a cell's exceptions, remarks or links.
 5. The report lists each phrase that was found once: as deciding, overruled or cancelled.
 6. Billing gets one row for every note, in the order given. If either file has a mistake, it gets
    no rows at all.
 7. Adding an exception never cancels a phrase that stood, and never changes whether another row's
    phrase stands.
+8. Adding a remark or a link never makes a cancelled phrase stand, and never changes whether another
+   row's phrase stands.
 
 ## Other rules that a user would notice
 - Only the marks that README.md lists, a line break and the word "but" end a clause. So "no dog or
@@ -46,11 +53,17 @@ None.
 - A phrase matches across the end of a clause only if it has one in the same place, as "locked but
   readable" does. Only a negation in its first clause can cancel it.
 - In the table, a line break inside a phrase is only spacing, and doesn't end a clause. Inside an
-  exception it's a mistake.
-- An exception may begin with "but", or have a mark such as a full stop before its first word or
-  after its last, since those aren't inside it. It may be listed twice.
+  exception or a remark it's a mistake.
+- An exception or a remark may begin with "but", or have a mark such as a full stop before its first
+  word or after its last, since those aren't inside it. It may be listed twice, and so may a link.
 - An exception covers its words even where it overlaps the row's phrase, or runs on past it.
-- A row that has exceptions and nothing else isn't blank, and is refused.
+- A row that has only exceptions, remarks or links isn't blank, and is refused.
+- A mistake in a row's links is refused even if the row has no remarks.
+- An exception only stops the remarks whose words it covers. It may cover the phrase or a link.
+- Each of a row's remarks is tried at each place, so one that fails doesn't hide a shorter, longer or
+  later one.
+- A remark clears only its own row's phrase. So where just "leak" has the remark "fixed", "gas leak
+  fixed" still gets the code of a row for "gas leak".
 - A phrase's own words don't cancel it, so "no access" may list "no" as a negation.
 - A second negation doesn't undo the first.
 - Each place where a note has a phrase is judged and reported by itself, so "no leak at meter, leak
