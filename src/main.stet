@@ -13,7 +13,8 @@ import ./sheet { Mistake }
 
 // Gives each meter reader's note a skip or estimate code, or none, and prints a report as CSV.
 data Options {
-  // a CSV file with the columns phrase, code, rank, negations and maybe exceptions
+  // a CSV file with the columns phrase, code, rank and negations,
+  // and maybe exceptions, cleared_by and links
   phrases: cli.File,
   notes: cli.FileOrDash?,  // a CSV file with the columns id and note (default: standard input)
 }

@@ -1,11 +1,12 @@
 // Reads the analysts' table, and refuses a row that could never match or is ambiguous.
 import unicode
-import ./ranking { Phrase }
+import ./ranking { Clearing, Phrase }
 import ./search
 import ./sheet { Mistake, Sheet }
 import ./words { Word }
 
-const columns: List<Text> = ["phrase", "code", "rank", "negations", "exceptions"]
+const optional_columns: List<Text> = ["exceptions", "cleared_by", "links"]
+const columns: List<Text> = ["phrase", "code", "rank", "negations"] + optional_columns
 
 spec fn is_filled(cells: [List<u8>]) -> Bool {
   not every cell in cells {
@@ -27,7 +28,7 @@ pub fn read(file: [u8]) -> List<Phrase> {
   }
 
   var phrases = List<Phrase>(), line_by_key = Map<Text, Int>()
-  var input = Sheet(file, columns, optional: ["exceptions"])
+  var input = Sheet(file, columns, optional: optional_columns)
   while input.next() is some(cells) {
     spec done = given.size - input.remaining().size
 
@@ -70,38 +71,56 @@ fn read_row(line: Int, cells: [Text]) -> Phrase {
     message: "the rank \"{cells[2]}\" isn't a whole number that fits in 64 bits",
   }
 
-  negations = unicode.words(cells[3]).map(typed => read_negation(line, typed))
-  pieces = cells[4].split(';').filter(piece => not piece.is_blank())
-  exceptions = pieces.map(piece => read_exception(line, unicode.trim(piece)))
-  Phrase { text, code, rank, negations, exceptions: Frozen.of(exceptions) }
+  negations = unicode.words(cells[3]).map(typed => read_word(line, "negation", typed))
+  exceptions = Frozen.of(read_pieces(line, "exception", cells[4]))
+  remarks = read_pieces(line, "remark", cells[5])
+  links = unicode.words(cells[6]).map(typed => read_link(line, typed, negations))
+  cleared_by = Frozen.of(Clearing { remarks, links })
+  Phrase { text, code, rank, negations, exceptions, cleared_by }
 }
 
-// Anything but a single word, such as "no|not", would never cancel its phrase.
-fn read_negation(line: Int, typed: Str) -> Text {
+// Anything but a single word, such as "no|not", would never be found in a note.
+fn read_word(line: Int, kind: Str, typed: Str) -> Text {
   if words.split(typed) is [word] and word.text == words.normalize(typed) { return word.text }
 
   fail Mistake {
     line,
-    message: "the negation \"{typed}\" isn't one word (put only spaces between negations)",
+    message: "the {kind} \"{typed}\" isn't one word (put only spaces between {kind}s)",
   }
 }
 
-// Unlike in a phrase, a line break here ends a clause, since it may stand for a missing semicolon.
-fn read_exception(line: Int, typed: Str) -> List<Word> {
-  refuse_signs(line, "exception", typed)
-  remark = words.split(typed)
-  if remark.is_empty() {
-    fail Mistake { line, message: "the exception \"{typed}\" has no words" }
+// If "not" were a link, "leak not fixed" would be cleared.
+fn read_link(line: Int, typed: Str, negations: [Text]) -> Text {
+  link = read_word(line, "link", typed)
+  if negations.has(link) {
+    fail Mistake { line, message: "the link \"{typed}\" is also the row's negation \"{link}\"" }
   }
 
-  if remark.any(word => word.clause != remark[0].clause) {
+  link
+}
+
+// Reads a cell of exceptions or of remarks.
+fn read_pieces(line: Int, kind: Str, cell: Str) -> List<List<Word>> {
+  pieces = cell.split(';').filter(piece => not piece.is_blank())
+  pieces.map(piece => read_piece(line, kind, unicode.trim(piece)))
+}
+
+// Unlike in a phrase, a line break here ends a clause, since it may stand for a missing semicolon.
+fn read_piece(line: Int, kind: Str, typed: Str) -> List<Word> {
+  refuse_signs(line, kind, typed)
+  piece = words.split(typed)
+  if piece.is_empty() {
+    fail Mistake { line, message: "the {kind} \"{typed}\" has no words" }
+  }
+
+  if piece.any(word => word.clause != piece[0].clause) {
     fail Mistake {
       line,
-      message: "the exception \"{typed}\" has a clause end inside it (put ; between exceptions)",
+      message: "the {kind} \"{typed}\" has a clause end inside it (put ; between {kind}s)",
     }
   }
 
-  remark
+  piece
 }
 
 // Symbols only separate words, so "pressure <10" would match "pressure >10".

@@ -99,7 +99,7 @@ test "of all symbols and punctuation marks, just the comparisons get a phrase re
     for code in range[0]..=range[1] {
       sign = Char(code)
       var is_refused = false
-      _ = read_row(2, ["psi {sign}10", "LOW", "1", "", ""]) catch _ { is_refused = true }
+      _ = read_row(2, ["psi {sign}10", "LOW", "1", "", "", "", ""]) catch _ { is_refused = true }
       if is_refused != comparisons.char_list().has(sign) { misjudged.push_char(sign) }
     }
   }
@@ -109,4 +109,62 @@ test "of all symbols and punctuation marks, just the comparisons get a phrase re
 
 test "a code, or a column that's ignored, may have a sign" {
   expect read("phrase,code,rank,negations,why\nlow,P<10,1,,psi<10\n")[0].code == "P<10"
+}
+
+fn clearing_in(remarks: Str, links: Str) -> Clearing {
+  row = "\"{links}\",leak,S01,1,no Never,\"{remarks}\""
+  read("Links,phrase,code,rank,negations,cleared_by\n{row}\n")[0].cleared_by.value
+}
+
+test "remarks are read as exceptions are, and links as negations are" {
+  clearing = clearing_in("; FIXED;; not-found\n; (but ok).; fixed", " Was ISN’T\nbut was")
+  expect clearing.remarks.map(remark => remark.map(word => word.text).join(" "))
+    == ["fixed", "not found", "but ok", "fixed"]
+  expect clearing.links == ["was", "isn't", "but", "was"]
+}
+
+test "a remark needs a word, and can't have a clause end or a sign inside it" {
+  (typed, problem) = each(
+    ("??", "has no words"),
+    ("fixed, repaired", "has a clause end inside it (put ; between remarks)"),
+    ("fixed\nrepaired", "has a clause end inside it (put ; between remarks)"),
+    ("old but fixed", "has a clause end inside it (put ; between remarks)"),
+    ("psi ≥ 5", "has the sign ≥, but signs aren't matched"),
+  )
+  expect clearing_in("none; {typed}", "") fails Mistake {
+    line: 2,
+    message: "the remark \"{typed}\" {problem}",
+  }
+}
+
+test "links are single words, even in a row that has no remarks" {
+  typed = each("was;is", "was,", "has-been", "-", "=")
+  expect clearing_in(each("fixed", ""), "at {typed}") fails Mistake {
+    line: 2,
+    message: "the link \"{typed}\" isn't one word (put only spaces between links)",
+  }
+}
+
+test "a link can't be one of its own row's negations, however it's typed" {
+  typed = each("never", "NEVER", "ｎｅｖｅｒ")
+  expect clearing_in(each("fixed", ""), "was {typed}") fails Mistake {
+    line: 2,
+    message: "the link \"{typed}\" is also the row's negation \"never\"",
+  }
+
+  expect read("phrase,code,rank,negations,links\ndog,D,1,never,\nleak,L,1,no,never\n").size == 2
+}
+
+test "a row that has only remarks or links isn't blank" {
+  cells = each("fixed,", ",was", "fixed,was")
+  expect read("phrase,code,rank,negations,cleared_by,links\n,,,,,\n,,,,{cells}\n") fails Mistake {
+    line: 3,
+    message: "the phrase has no words",
+  }
+}
+
+test "a table may have a column of remarks or of links alone, but not two of either" {
+  column = each("cleared_by", "links")
+  expect read("phrase,code,rank,negations,{column}\nleak,S01,1,no,was\n").size == 1
+  expect read("{column},phrase,code,rank,negations,{column}\n") fails Mistake { line: 1, .. }
 }
