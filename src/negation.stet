@@ -16,8 +16,10 @@ pub spec fn is_negated(words: [Word], found: Occurrence) -> Bool {
 
 // The note has one of the exceptions at a place that includes the word at `at`.
 pub spec fn is_excepted(words: [Word], at: Int, exceptions: Exceptions) -> Bool {
-  any remark in exceptions.value {
-    any start in 0..=at { is_at(remark, words, start) and at < start + remark.size }
+  any exception in exceptions.value {
+    any start in 0..=at {
+      is_at(exception, words, start) and at < start + exception.size
+    }
   }
 }
 
@@ -111,12 +113,12 @@ fn Clauses.has_outside(
   false
 }
 
-fn is_in_any(words: [Word], at: Size, exceptions: Exceptions) -> Bool {
+pub fn is_in_any(words: [Word], at: Size, exceptions: Exceptions) -> Bool {
   claim result == is_excepted(words, at, exceptions)
 
-  for remark in exceptions.value {
-    for start in max(at + 1 - remark.size, 0)..=at {
-      if spelling.matches_at(remark, words, start) { return true }
+  for exception in exceptions.value {
+    for start in max(at + 1 - exception.size, 0)..=at {
+      if spelling.matches_at(exception, words, start) { return true }
     }
   }
 

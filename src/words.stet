@@ -3,7 +3,7 @@
 import unicode
 
 // `text` is in lower case. Two words of a text are in the same clause if they have the same
-// `clause`.
+// `clause`, and each clause's is one more than the last's.
 pub data Word { text: Text, clause: Size }
 
 // The search marks words off with spaces and clauses with bars, so no word may have either.
