@@ -5,12 +5,12 @@ part proofs/exceptions
 import ./negation { is_negated }
 import ./ranking { Occurrence, Phrase, beats }
 import ./search { Finder, occurs }
-import ./verdict { Verdict }
+import ./verdict { Verdict, is_cancelled, is_explained }
 import ./words { Word }
 
-// The note has this phrase of the table, and no negation cancels it.
+// The note has this phrase of the table, and no negation or remark cancels it.
 pub spec fn stands(finder: Finder, note: [Word], it: Occurrence) -> Bool {
-  occurs(finder.entries, note, it) and not is_negated(note, it)
+  occurs(finder.entries, note, it) and not is_cancelled(note, it)
 }
 
 pub fn judge(finder: Finder, text: Str) -> Verdict {
@@ -33,11 +33,13 @@ pub fn judge(finder: Finder, text: Str) -> Verdict {
 
   claim every it: Occurrence {
     note_words = words.split(text)
-    result.cancelled.count_of(it)
-      == Int(occurs(finder.entries, note_words, it) and is_negated(note_words, it))
+    result.cancelled_places().count_of(it)
+      == Int(occurs(finder.entries, note_words, it) and is_cancelled(note_words, it))
   }
 
-  claim ranking.is_in_order(result.standing) and ranking.is_in_order(result.cancelled)
+  claim every it in result.cancelled { is_explained(words.split(text), it) }
+
+  claim ranking.is_in_order(result.standing) and ranking.is_in_order(result.cancelled_places())
 
   note = words.split(text)
   found = finder.find_all(note)

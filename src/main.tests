@@ -90,6 +90,31 @@ test "a sign in a phrase or an exception is a mistake, and so is a comma in an e
   })
 }
 
+test "a link that's a negation or isn't one word is a mistake, and so is a comma in a remark"
+    with scenarios {
+  with_tool(() => {
+    heading = "phrase,code,rank,negations"
+    write_file("never", "{heading},cleared_by,links\nleak,HAZ,100,no never,fixed,was NEVER\n")
+    expect run_command("never notes")
+      == refusal(1, "never, line 2: the link \"NEVER\" is also the row's negation \"never\"")
+
+    write_file("joined", "{heading},links\ndog,DOG,40,no,is was\nleak,HAZ,100,no,was;is\n")
+    expect run_command("joined notes") == refusal(
+      1,
+      "joined, line 3: the link \"was;is\" isn't one word (put only spaces between links)",
+    )
+
+    write_file(
+      "comma",
+      "{heading},cleared_by\ndog,DOG,40,no,inside\nleak,HAZ,100,no,\"fixed, repaired\"\n",
+    )
+    expect run_command("comma notes") == refusal(
+      1,
+      "comma, line 3: the remark \"fixed, repaired\" has a clause end inside it (put ; between remarks)",
+    )
+  })
+}
+
 test "a file that can't be read, or a wrong command line, exits with 2" with scenarios {
   with_tool(() => {
     expect run_command("x notes") == refusal(2, "\"x\": no such file or folder")

@@ -72,7 +72,7 @@ pub fn Clauses.new(take words: List<Word>) -> Clauses {
   Clauses { words, first_at }
 }
 
-pub fn Clauses.cancels(edit self, found: Occurrence) -> Bool {
+pub fn Clauses.negates(edit self, found: Occurrence) -> Bool {
   require found.start < @words.size
   claim @words == old @words
   claim result == is_negated(@words, found)

@@ -3,7 +3,7 @@ import ./ranking { Phrase }
 // Returns whether a phrase that "no" and "not" negate is cancelled if it starts at this word.
 fn is_cancelled(note: Str, start: Size, exceptions: [Text] = []) -> Bool {
   var clauses = Clauses(words.split(note))
-  clauses.cancels(leak_at(start, exceptions))
+  clauses.negates(leak_at(start, exceptions))
 }
 
 fn leak_at(start: Size, remarks: [Text]) -> Occurrence {
@@ -52,11 +52,11 @@ test "exceptions that overlap each cover their own words" {
 test "what's remembered of one row or place doesn't change the answer for another" {
   var clauses = Clauses(words.split("no key leak no access leak, no key leak"))
   for _ in 0..2 {
-    expect clauses.cancels(leak_at(5, ["no key"]))
-    expect not clauses.cancels(leak_at(2, ["no key"]))
-    expect not clauses.cancels(leak_at(5, ["no key", "no access"]))
-    expect clauses.cancels(leak_at(2, ["no access"]))
-    expect not clauses.cancels(leak_at(8, ["no key"]))
-    expect clauses.cancels(leak_at(8, ["no access"]))
+    expect clauses.negates(leak_at(5, ["no key"]))
+    expect not clauses.negates(leak_at(2, ["no key"]))
+    expect not clauses.negates(leak_at(5, ["no key", "no access"]))
+    expect clauses.negates(leak_at(2, ["no access"]))
+    expect not clauses.negates(leak_at(8, ["no key"]))
+    expect clauses.negates(leak_at(8, ["no access"]))
   }
 }

@@ -5,7 +5,7 @@ import ./output { Output, as_bytes }
 import ./ranking { Occurrence }
 import ./search { Finder }
 import ./sheet { Sheet }
-import ./verdict { Verdict }
+import ./verdict { Cancellation, Verdict }
 
 const headings: List<Text> = ["id", "code", "decided_by", "overruled", "cancelled"]
 
@@ -50,13 +50,20 @@ fn row(id: Str, decided: Verdict) -> List<Text> {
   claim result[0] == id and result[1] == (decided.code() else "")
   claim result.size == 5
 
-  cancelled = describe(decided.cancelled)
+  cancelled = decided.cancelled.map(it => describe_cancelled(it)).join("; ")
   code = decided.code() else return [id, "", "", "", cancelled]
   [id, code, describe(decided.standing[..1]), describe(decided.standing[1..]), cancelled]
 }
 
-fn describe(occurrences: [Occurrence]) -> Text {
-  occurrences
-    .map(it => "{it.phrase.text} [{it.phrase.code} rank {it.phrase.rank} word {it.start + 1}]")
-    .join("; ")
+fn describe(occurrences: [Occurrence]) -> Text { occurrences.map(it => entry(it, "")).join("; ") }
+
+fn describe_cancelled(it: Cancellation) -> Text {
+  match it.reason {
+    :negated => entry(it.place, "")
+    :cleared(at) => entry(it.place, " cleared at word {at + 1}")
+  }
+}
+
+fn entry(it: Occurrence, detail: Str) -> Text {
+  "{it.phrase.text} [{it.phrase.code} rank {it.phrase.rank} word {it.start + 1}{detail}]"
 }

@@ -186,3 +186,158 @@ test "a bullet, and the ideographic stop and comma, end a clause" {
 
     """
 }
+
+test "a remark clears the phrase before it, over a few links, and the best of the others decides" {
+  table_file = """
+    phrase,code,rank,negations,cleared_by,links
+    leak,HAZ,100,no not,fixed; not found; none,was has been now at the valve
+    gate locked,LOCK,70,no,,
+    """
+
+  notes = """
+    id,note
+    1,leak fixed
+    2,LEAK was Not-Found
+    3,"leak fixed, gate locked"
+    4,leak not fixed
+    5,leak needs to be fixed
+    6,fixed leak
+    7,leak at the valve has been fixed today
+    8,leak at the valve has now been fixed
+    9,leak fixed new leak at valve
+    10,no leak fixed
+    11,gate locked fixed
+    """
+
+  expect report_with(table_file, notes) == header + """
+    1,,,,leak [HAZ rank 100 word 1 cleared at word 2]
+    2,,,,leak [HAZ rank 100 word 1 cleared at word 3]
+    3,LOCK,gate locked [LOCK rank 70 word 3],,leak [HAZ rank 100 word 1 cleared at word 2]
+    4,HAZ,leak [HAZ rank 100 word 1],,
+    5,HAZ,leak [HAZ rank 100 word 1],,
+    6,HAZ,leak [HAZ rank 100 word 2],,
+    7,,,,leak [HAZ rank 100 word 1 cleared at word 7]
+    8,HAZ,leak [HAZ rank 100 word 1],,
+    9,HAZ,leak [HAZ rank 100 word 4],,leak [HAZ rank 100 word 1 cleared at word 2]
+    10,,,,leak [HAZ rank 100 word 2]
+    11,LOCK,gate locked [LOCK rank 70 word 1],,
+
+    """
+}
+
+test "a remark in the next clause, or one that ends with a negation, clears only if it ends its clause" {
+  table_file = """
+    phrase,code,rank,negations,cleared_by,links
+    leak,HAZ,100,no not,fixed; none; no; but repaired,now at valve
+    """
+
+  notes = """
+    id,note
+    1,leak: none
+    2,leak at valve - now fixed
+    3,"(leak) - fixed, read ok"
+    4,"leak, fixed gate"
+    5,"leak, at valve, fixed"
+    6,leak but fixed
+    7,"leak, but repaired"
+    8,leak no
+    9,leak? no. read ok
+    10,leak no dog
+    """
+
+  expect report_with(table_file, notes) == header + """
+    1,,,,leak [HAZ rank 100 word 1 cleared at word 2]
+    2,,,,leak [HAZ rank 100 word 1 cleared at word 5]
+    3,,,,leak [HAZ rank 100 word 1 cleared at word 2]
+    4,HAZ,leak [HAZ rank 100 word 1],,
+    5,HAZ,leak [HAZ rank 100 word 1],,
+    6,HAZ,leak [HAZ rank 100 word 1],,
+    7,,,,leak [HAZ rank 100 word 1 cleared at word 2]
+    8,,,,leak [HAZ rank 100 word 1 cleared at word 2]
+    9,,,,leak [HAZ rank 100 word 1 cleared at word 2]
+    10,HAZ,leak [HAZ rank 100 word 1],,
+
+    """
+}
+
+test "a remark that has a word inside an exception doesn't clear" {
+  table_file = """
+    links,cleared_by,exceptions,phrase,code,rank,negations
+    is,inside; tied up,inside fence; up front,dog,DOG,40,no
+    at meter valve,fixed; no,meter no; no access; at valve,leak,HAZ,100,no
+    """
+
+  notes = """
+    id,note
+    1,dog is inside read ok
+    2,dog inside fence
+    3,dog tied up front
+    4,leak at meter no. 12
+    5,leak at valve no. 12
+    6,no access leak fixed
+    """
+
+  expect report_with(table_file, notes) == header + """
+    1,,,,dog [DOG rank 40 word 1 cleared at word 3]
+    2,DOG,dog [DOG rank 40 word 1],,
+    3,DOG,dog [DOG rank 40 word 1],,
+    4,HAZ,leak [HAZ rank 100 word 1],,
+    5,,,,leak [HAZ rank 100 word 1 cleared at word 4]
+    6,,,,leak [HAZ rank 100 word 3 cleared at word 4]
+
+    """
+}
+
+test "a remark may clear several places of its own row, and uses up no words" {
+  table_file = """
+    phrase,code,rank,negations,cleared_by,links
+    leak,HAZ,100,not,fixed; Fixed;; now fixed; not found,now leak
+    gas leak,GAS,200,,leak fixed; capped,
+    fixed,WORK,5,,,
+    dog,DOG,40,not,,
+    locked but open,LOCK,70,,today,
+    """
+
+  notes = """
+    id,note
+    1,leak now fixed
+    2,gas leak fixed
+    3,gas leak capped
+    4,leak leak fixed
+    5,"not dog, leak not found"
+    6,leak not found dog
+    7,locked but open today only
+    """
+
+  expect report_with(table_file, notes) == header + """
+    1,WORK,fixed [WORK rank 5 word 3],,leak [HAZ rank 100 word 1 cleared at word 2]
+    2,GAS,gas leak [GAS rank 200 word 1],fixed [WORK rank 5 word 3],leak [HAZ rank 100 word 2 cleared at word 3]
+    3,HAZ,leak [HAZ rank 100 word 2],,gas leak [GAS rank 200 word 1 cleared at word 3]
+    4,WORK,fixed [WORK rank 5 word 3],,leak [HAZ rank 100 word 1 cleared at word 3]; leak [HAZ rank 100 word 2 cleared at word 3]
+    5,,,,leak [HAZ rank 100 word 3 cleared at word 4]; dog [DOG rank 40 word 2]
+    6,,,,leak [HAZ rank 100 word 1 cleared at word 2]; dog [DOG rank 40 word 4]
+    7,,,,locked but open [LOCK rank 70 word 1 cleared at word 4]
+
+    """
+}
+
+test "with no links, a remark must come straight after the phrase" {
+  table_file = """
+    phrase,code,rank,negations,cleared_by
+    leak,HAZ,100,no,fixed
+    """
+
+  notes = """
+    id,note
+    1,leak fixed
+    2,leak was fixed
+    3,leak unfixed
+    """
+
+  expect report_with(table_file, notes) == header + """
+    1,,,,leak [HAZ rank 100 word 1 cleared at word 2]
+    2,HAZ,leak [HAZ rank 100 word 1],,
+    3,HAZ,leak [HAZ rank 100 word 1],,
+
+    """
+}

@@ -78,7 +78,8 @@ pub spec fn bare(it: Occurrence) -> Occurrence {
 pub proof fn exception_order_is_ignored(a: Finder, b: Finder, text: Str) {
   require have_same_exceptions(a, b)
   claim judge(a, text).standing.map(it => bare(it)) == judge(b, text).standing.map(it => bare(it))
-  claim judge(a, text).cancelled.map(it => bare(it)) == judge(b, text).cancelled.map(it => bare(it))
+  claim judge(a, text).cancelled_places().map(it => bare(it))
+    == judge(b, text).cancelled_places().map(it => bare(it))
   claim judge(a, text).code() == judge(b, text).code()
 
   is_reported_alike(a, b, text)
@@ -86,7 +87,9 @@ pub proof fn exception_order_is_ignored(a: Finder, b: Finder, text: Str) {
   is_strictly_ranked(a, text)
   is_strictly_ranked(b, text)  // Lists with the same members and no ties can only be equal.
   lists_agree(judge(a, text).standing, judge(b, text).standing)
-  lists_agree(judge(a, text).cancelled, judge(b, text).cancelled)  // It's the same for this list.
+
+  // It's the same for this list.
+  lists_agree(judge(a, text).cancelled_places(), judge(b, text).cancelled_places())
 }
 
 // Each of `some_of` is in `all`, but for its exceptions.
@@ -105,11 +108,13 @@ spec fn is_strict(all: [Occurrence]) -> Bool {
 proof fn is_reported_alike(a: Finder, b: Finder, text: Str) {
   require have_same_exceptions(a, b)
   claim is_within(judge(a, text).standing, judge(b, text).standing)
-  claim is_within(judge(a, text).cancelled, judge(b, text).cancelled)
+  claim is_within(judge(a, text).cancelled_places(), judge(b, text).cancelled_places())
 
   note = words.split(text)
   prove every it in judge(a, text).standing { judge(b, text).standing.has(twin(a, b, note, it)) }
-  prove every it in judge(a, text).cancelled { judge(b, text).cancelled.has(twin(a, b, note, it)) }
+  prove every it in judge(a, text).cancelled_places() {
+    judge(b, text).cancelled_places().has(twin(a, b, note, it))
+  }
 }
 
 // Returns the occurrence of the same row at the same place, in the other table.
@@ -126,12 +131,15 @@ spec fn twin(a: Finder, b: Finder, note: [Word], it: Occurrence) -> Occurrence {
 }
 
 proof fn is_strictly_ranked(finder: Finder, text: Str) {
-  claim is_strict(judge(finder, text).standing) and is_strict(judge(finder, text).cancelled)
+  claim is_strict(judge(finder, text).standing)
+    and is_strict(judge(finder, text).cancelled_places())
 
   note = words.split(text)
   found = finder.find_all(note)
   strict_part(found, judge(finder, text).standing)
-  strict_part(found, judge(finder, text).cancelled)  // Both lists are parts of what was found.
+
+  // Both lists are parts of what was found.
+  strict_part(found, judge(finder, text).cancelled_places())
 }
 
 proof fn strict_part(found: [Occurrence], listed: [Occurrence]) {
