@@ -47,6 +47,8 @@ data Row {
   rank: Int,
   negations: List<Token>,
   exceptions: List<List<Typed>>,
+  remarks: List<List<Typed>> = [],
+  links: List<Token> = [],
 }
 
 fn Typed.word(self) -> Text {
@@ -79,17 +81,17 @@ fn is_at(phrase: [Typed], note: [Typed], start: Int) -> Bool {
 // Marks each word of the note that's in one of the row's exceptions.
 fn excepted_words(row: Row, note: [Typed]) -> List<Bool> {
   var marks = List.filled(note.size, false)
-  for remark in row.exceptions {
+  for exception in row.exceptions {
     for start in 0..note.size {
-      if not is_at(remark, note, start) { continue }
-      for at in start..start + remark.size { marks[at] = true }
+      if not is_at(exception, note, start) { continue }
+      for at in start..start + exception.size { marks[at] = true }
     }
   }
 
   marks
 }
 
-fn is_cancelled(row: Row, note: [Typed], start: Int) -> Bool {
+fn is_negated(row: Row, note: [Typed], start: Int) -> Bool {
   is_excepted = excepted_words(row, note)
   for at in reverse 0..start {
     if note[at + 1].begins_clause() { return false }
@@ -99,6 +101,47 @@ fn is_cancelled(row: Row, note: [Typed], start: Int) -> Bool {
   }
 
   false
+}
+
+// Each of the ticket's reasons for a remark after a phrase not to clear it.
+type Obstacle =
+  | too_far
+  | not_a_link
+  | two_clause_ends
+  | runs_on_in_next_clause
+  | runs_on_after_negation
+  | excepted
+
+// Returns each place after the phrase where the note has a remark, with all that's in its way.
+fn remarks_after(row: Row, note: [Typed], start: Int) -> List<(Int, List<Obstacle>)> {
+  var places = List<(Int, List<Obstacle>)>()
+  after = start + row.phrase.size
+  for at in after..note.size {
+    for remark in row.remarks {
+      if not is_at(remark, note, at) { continue }
+
+      end = at + remark.size
+      clause_ends = note[after..at + 1].count(it => it.begins_clause())
+      runs_on = end < note.size and not note[end].begins_clause()
+      var obstacles = List<Obstacle>()
+      if at - after > 5 { obstacles.push(:too_far) }
+      if note[after..at].any(it => not row.links.has(it.token)) { obstacles.push(:not_a_link) }
+      if clause_ends > 1 { obstacles.push(:two_clause_ends) }
+      if runs_on and clause_ends == 1 { obstacles.push(:runs_on_in_next_clause) }
+      if runs_on and row.negations.has(note[end - 1].token) {
+        obstacles.push(:runs_on_after_negation)
+      }
+
+      if excepted_words(row, note)[at..end].has(true) { obstacles.push(:excepted) }
+      places.push((at, obstacles))
+    }
+  }
+
+  places
+}
+
+fn cleared_at(row: Row, note: [Typed], start: Int) -> Int? {
+  remarks_after(row, note, start).filter(place => place.1.is_empty()).map(place => place.0).min()
 }
 
 // Tries every rank from the highest, every start from the earliest and every length from the
@@ -113,12 +156,14 @@ fn expected_cells(rows: [Row], note: [Typed]) -> List<Text> {
             continue
           }
 
-          label = "{shown(row.phrase)} [{row.code} rank {rank} word {start + 1}]"
-          if is_cancelled(row, note, start) {
-            cancelled.push(label)
+          label = "{shown(row.phrase)} [{row.code} rank {rank} word {start + 1}"
+          if is_negated(row, note, start) {
+            cancelled.push("{label}]")
+          } else if cleared_at(row, note, start) is some(at) {
+            cancelled.push("{label} cleared at word {at + 1}]")
           } else {
             if standing.is_empty() { code = row.code }
-            standing.push(label)
+            standing.push("{label}]")
           }
         }
       }
@@ -129,17 +174,25 @@ fn expected_cells(rows: [Row], note: [Typed]) -> List<Text> {
   [code, decided_by, standing.join("; "), cancelled.join("; ")]
 }
 
+fn spaced(tokens: [Token]) -> Text { tokens.map(token => token.text).join(" ") }
+
+fn pieces_cell(pieces: [List<Typed>]) -> Text { "\"{pieces.map(it => written(it)).join(";")}\"" }
+
 fn actual_rows(rows: [Row], notes: [List<Typed>]) -> List<List<Text>> {
-  has_column = rows.any(row => not row.exceptions.is_empty())
+  has_exceptions = rows.any(row => not row.exceptions.is_empty())
+  has_remarks = rows.any(row => not row.remarks.is_empty())
   var table_file = "phrase,code,rank,negations", notes_file = "id,note\n"
-  table_file.add(if has_column { ",exceptions\n" } else { "\n" })
+  if has_exceptions { table_file.add(",exceptions") }
+  if has_remarks { table_file.add(",cleared_by,links") }
   for row in rows {
-    negations = row.negations.map(token => token.text).join(" ")
-    table_file.add("\"{written(row.phrase)}\",{row.code},{row.rank},{negations}")
-    exceptions = row.exceptions.map(remark => written(remark)).join(";")
-    table_file.add(if has_column { ",\"{exceptions}\"\n" } else { "\n" })
+    table_file.add("\n\"{written(row.phrase)}\",{row.code},{row.rank},{spaced(row.negations)}")
+    if has_exceptions { table_file.add(",{pieces_cell(row.exceptions)}") }
+    if has_remarks {
+      table_file.add(",{pieces_cell(row.remarks)},{spaced(row.links)}")
+    }
   }
 
+  table_file.add("\n")
   for id, note in notes { notes_file.add("{id},\"{written(note)}\"\n") }
   csv.rows(report.code_notes(Finder(phrase_table.read(table_file)), notes_file), ',').split_off(1)
 }
@@ -161,18 +214,19 @@ fn draw_words(edit rng: random.Rng, from: [Token], count: Int) -> List<Typed> {
   all
 }
 
-// Draws up to seven exceptions of one to three words. They're taken from the notes so that they're
-// often found, but get new gaps. The table would refuse one that has a clause end inside it.
-fn draw_exceptions(edit rng: random.Rng, notes: [List<Typed>]) -> List<List<Typed>> {
-  var remarks = List<List<Typed>>()
+// Draws up to seven exceptions or remarks, of one to three words. They're taken from the notes so
+// that they're often found, but get new gaps. The table would refuse one that has a clause end
+// inside it.
+fn draw_pieces(edit rng: random.Rng, notes: [List<Typed>]) -> List<List<Typed>> {
+  var pieces = List<List<Typed>>()
   all = notes.flat_map(note => copy note)
   for _ in 0..rng.below(8) {
     length = 1 + rng.below(3)
     start = rng.below(all.size - length + 1)
-    remarks.push(all[start..start + length].flat_map(it => draw_words(edit rng, [it.token], 1)))
+    pieces.push(all[start..start + length].flat_map(it => draw_words(edit rng, [it.token], 1)))
   }
 
-  remarks.filter(remark => not remark[1..].any(it => it.begins_clause()))
+  pieces.filter(piece => not piece[1..].any(it => it.begins_clause()))
 }
 
 // Draws up to 40 different phrases of one to three words, with only three ranks so that many tie.
@@ -187,7 +241,7 @@ fn draw_table(edit rng: random.Rng, from: [Token], notes: [List<Typed>]) -> List
       continue
     }
 
-    exceptions = draw_exceptions(edit rng, notes)
+    exceptions = draw_pieces(edit rng, notes)
     rows.push(Row { phrase, code: "C{number}", rank: rng.below(3), negations, exceptions })
   }
 
@@ -202,27 +256,60 @@ fn draw_day(edit rng: random.Rng) -> (List<Row>, List<List<Typed>>) {
   (draw_table(edit rng, tokens, notes), notes)
 }
 
-test "the report matches the model, in any order of the table's rows and of their exceptions" (
+// Most words are links, so that remarks are often far from their phrases. The table would refuse a
+// link that's a negation.
+fn with_remarks(edit rng: random.Rng, take rows: List<Row>, notes: [List<Typed>]) -> List<Row> {
+  for edit row in rows {
+    row.remarks = draw_pieces(edit rng, notes)
+    row.links = draw_tokens(edit rng, Token.all, 25).filter(token => not row.negations.has(token))
+  }
+
+  rows
+}
+
+// Chance seldom gives a long run of links, so these notes are a phrase, up to six links and a
+// remark.
+fn draw_link_runs(edit rng: random.Rng, rows: [Row]) -> List<List<Typed>> {
+  var notes = List<List<Typed>>()
+  for row in rows
+      .filter(it => not it.remarks.is_empty() and not it.links.is_empty())
+      .first_items(5) {
+    count = rng.below(7)
+    links = draw_tokens(edit rng, row.links, count).map(token => Typed { gap: :space, token })
+    notes.push(as_read(row.phrase) + links + row.remarks[rng.below(row.remarks.size)])
+  }
+
+  notes
+}
+
+test "the report matches the model, in any order of the table's rows and of their cells' lists" (
   seed: u64,
   other_notes: List<List<Typed>>,
 ) {
   var rng = random.new(seed)
   (drawn_rows, drawn_notes) = draw_day(edit rng)
-  notes = drawn_notes + other_notes
-  for first_order in [drawn_rows, drawn_rows.map(row => Row { ..row, exceptions: [] })] {
+  clearing_rows = with_remarks(edit rng, drawn_rows, drawn_notes)
+  notes = drawn_notes + draw_link_runs(edit rng, clearing_rows) + other_notes
+  plain_rows = drawn_rows.map(row => Row { ..row, exceptions: [] })
+  for first_order in [plain_rows, drawn_rows, clearing_rows] {
     var rows = copy first_order, expected = List<List<Text>>()
     for id, note in notes { expected.push(["{id}"] + expected_cells(rows, note)) }
 
     expect actual_rows(rows, notes) == expected
     rng.shuffle(edit rows)
-    for edit row in rows { rng.shuffle(edit row.exceptions) }
+    for edit row in rows {
+      rng.shuffle(edit row.exceptions)
+      rng.shuffle(edit row.remarks)
+      rng.shuffle(edit row.links)
+    }
+
     expect actual_rows(rows, notes) == expected
   }
 }
 
 // The comparison above would still pass if its draws stopped reaching the cases that it's for.
 test "the drawn notes have each hard kind of phrase, both standing and cancelled" {
-  want_cancelled = each(false, true)
+  want_negated = each(false, true)
   var rng = random.new(1), found = List<List<Typed>>()
   for _ in 0..50 {
     (rows, notes) = draw_day(edit rng)
@@ -231,7 +318,7 @@ test "the drawn notes have each hard kind of phrase, both standing and cancelled
         found.extend(
           rows
             .filter(row => is_at(row.phrase, note, start))
-            .filter(row => is_cancelled(row, note, start) == want_cancelled)
+            .filter(row => is_negated(row, note, start) == want_negated)
             .map(row => row.phrase)
         )
       }
@@ -257,7 +344,7 @@ fn fate_of(row: Row, note: [Typed], start: Int) -> Fate? {
   clause_start = note[..start + 1].find_last_where(it => it.begins_clause()) else 0
   for at in reverse clause_start..start {
     if not row.negations.has(note[at].token) or not is_excepted[at] { continue }
-    if not is_cancelled(row, note, start) { return :saved }
+    if not is_negated(row, note, start) { return :saved }
     return if at == start - 1 { :cancelled_by_neighbor } else { :cancelled_by_another }
   }
 
@@ -280,4 +367,31 @@ test "the drawn notes have excepted negations, before phrases that stand and tha
   }
 
   expect fates.size == Fate.all.size
+}
+
+test "the drawn notes have phrases cleared at each distance, and kept by each obstacle alone" {
+  var rng = random.new(1), distances = Set<Int>(), obstacles = Set<Obstacle>()
+  for _ in 0..50 {
+    (drawn_rows, drawn_notes) = draw_day(edit rng)
+    rows = with_remarks(edit rng, drawn_rows, drawn_notes)
+    notes = drawn_notes + draw_link_runs(edit rng, rows)
+    for row in rows {
+      for note in notes {
+        for start in 0..note.size {
+          if not is_at(row.phrase, note, start) or is_negated(row, note, start) { continue }
+          if cleared_at(row, note, start) is some(at) {
+            distances.add(at - start - row.phrase.size)
+            continue
+          }
+
+          for (_, in_the_way) in remarks_after(row, note, start) {
+            if in_the_way is [only] { obstacles.add(only) }
+          }
+        }
+      }
+    }
+  }
+
+  expect distances == Set.of([0, 1, 2, 3, 4, 5])
+  expect obstacles.size == Obstacle.all.size
 }
