@@ -1,7 +1,8 @@
 # notecode
 
 Gives each meter reader's note one skip or estimate code, or none, from a table of phrases. It
-reports the phrase that decided the code, those it overruled, and those that a negation cancelled.
+reports the phrase that decided the code, those it overruled, and those that were cancelled, by a
+negation as in "no leak" or by a remark as in "leak fixed".
 
     stet build -o tmp/notecode
     tmp/notecode examples/phrases.csv examples/notes.csv
@@ -15,7 +16,9 @@ prints:
     1003,EST-DIAL,dial fogged [EST-DIAL rank 50 word 1],est [EST-OTHER rank 10 word 3],
     1004,,,,
 
-An empty `code` means none, and `word 3` is where in the note the phrase starts.
+An empty `code` means none, and `word 3` is where in the note the phrase starts. A phrase that a
+remark cleared is listed as `leak [SKIP-HAZARD rank 100 word 1 cleared at word 4]`, which is where
+the earliest such remark starts. If a negation cancels it too, that part is left out.
 
 ## The files
 Both are UTF-8 CSV with a header. Columns may be in any order, and other columns are ignored.
@@ -23,12 +26,18 @@ Both are UTF-8 CSV with a header. Columns may be in any order, and other columns
 - **The table** has `phrase`, `code`, `rank` and `negations`. A rank is a whole number, and the
   largest is the highest. Negations are single words with spaces between them, such as
   `no not w/o`, or nothing. A phrase may be listed only once.
-- **The table may also have** one column of `exceptions`: remarks whose "no" isn't about that row's
+- **The table may also have** one column of `exceptions`: sayings that aren't about that row's
   phrase, with semicolons between them, such as `no access; no key; no one home`. Blank pieces are
   skipped. An exception needs a word, and can't have a clause end inside it, such as a comma, a line
-  break or "but". One that has none of its row's negations does nothing.
-- **Signs aren't matched,** so a phrase or an exception that has any of `< > = ≤ ≥ ≠` is a mistake.
-  Notes may have them, and there they only separate words.
+  break or "but". One that shares no word with its row's negations or remarks does nothing.
+- **It may have one column `cleared_by`,** with the remarks that clear the row's phrase by following
+  it, such as `fixed; not found; none`. They're written as exceptions are, and the same mistakes are
+  refused.
+- **It may have one column of `links`,** the words that may come between the phrase and a remark,
+  such as `was at the valve`. They're written as negations are, and a link that's also one of its
+  row's negations is a mistake. Links with no remarks do nothing.
+- **Signs aren't matched,** so a phrase, an exception or a remark that has any of `< > = ≤ ≥ ≠` is a
+  mistake. Notes may have them, and there they only separate words.
 - **The notes** have `id` and `note`. If the file is left out or is `-`, they're read from standard
   input.
 
@@ -46,7 +55,22 @@ the program that reads the output closes the pipe early, it's 141.
    doesn't. The word just before the phrase is never excepted: with the exception `meter no`, "meter
    no 12 leak" has a leak, and "meter no leak" doesn't. An exception is found as a phrase is, but
    sets no code and isn't reported.
-4. Of the phrases that remain, overlapping or not, the highest rank decides. A tie goes to the one
+4. A phrase is also cancelled if one of its row's remarks clears it, which takes all of these:
+   - The remark starts after the phrase's last word. At most five words lie between, and each is one
+     of the row's links. So "leak was fixed" is cleared, and "leak needs to be fixed" isn't.
+   - It's in the clause of the phrase's last word, or in the next. Links may lie on either side of
+     that clause end. Marks with no word between them are one clause end, and "but" must be a link
+     or begin the remark.
+   - If it's in the next clause, it ends that clause. So "leak - fixed" is cleared, and "leak, fixed
+     gate" isn't.
+   - If its last word is one of the row's negations, it ends its clause too. With the remark `no`,
+     "leak no" is cleared, and "leak no dog" isn't.
+   - None of its words is inside one of the row's exceptions. So the exception `inside fence` keeps
+     the dog in "dog inside fence".
+
+   One remark may clear several places. Remarks set no code, and neither they nor links use up any
+   words: other phrases are still found there, and a "not" in a remark still negates what follows.
+5. Of the phrases that remain, overlapping or not, the highest rank decides. A tie goes to the one
    that starts earlier, and then to the longer one.
 
 A code is only a label, so a skip code beats an estimate code only if its rank says so. NOTES.md has
@@ -59,6 +83,11 @@ the finer points.
   leak cancelled.
 - Each word of the negations cell is a negation by itself. So "no sign of" is three, and cancels
   the leak in "smell of leak".
+- A remark clears whatever doubt comes after it, so "leak fixed?" and "leak fixed but still dripping"
+  are cleared.
+- A remark `no` can clear "leak at meter no. 12", unless an exception such as `meter no` covers it.
+- A remark may be about something else. The example table clears "leak, meter fixed", since "meter"
+  is a link, and "dog inside fence", since it has no exception for that.
 - The notes must be well-formed CSV, or the whole day is refused. A quoted note runs to its closing
   quote, over any lines, so two stray quotes can make one note of several.
 

@@ -52,9 +52,48 @@ test "the example table keeps a hazard that follows the no of another remark" wi
   })
 }
 
+// Returns the code that the example table gives a note.
+fn example_code(note: Str) -> Text {
+  run_command("table", input: "id,note\n1,\"{note}\"\n").stdout.lines()[1].split(',').list()[1]
+}
+
+test "the example table clears a leak that's fixed and a dog that's shut in" with scenarios {
+  with_tool(() => {
+    for note in [
+      "leak fixed",
+      "leak not found",
+      "leak: none",
+      "leak at the meter was repaired",
+      "leak has now been fixed",
+      "dog is inside",
+      "dog was tied up",
+    ] {
+      expect example_code(note) == ""
+    }
+
+    expect example_code("leak fixed, gate locked") == "SKIP-LOCKED"
+    expect example_code("leak needs to be fixed") == "SKIP-HAZARD"
+    expect example_code("leak has not been fixed") == "SKIP-HAZARD"
+    expect example_code("dog loose inside") == "SKIP-DOG"
+  })
+}
+
+test "the example table clears the doubtful notes that README.md lists" with scenarios {
+  with_tool(() => {
+    for note in [
+      "leak fixed?",
+      "leak fixed but still dripping",
+      "leak, meter fixed",
+      "dog inside fence",
+    ] {
+      expect example_code(note) == ""
+    }
+  })
+}
+
 test "a mistake in either file exits with 1, and prints no rows" with scenarios {
   with_tool(() => {
-    write_file("bad", "{example_table}Dog,SKIP-OTHER,5,,\n")
+    write_file("bad", "{example_table}Dog,SKIP-OTHER,5,,,,\n")
     expect run_command("bad notes")
       == refusal(1, "bad, line 9: the phrase \"Dog\" is already on line 4")
     expect run_command("table bad") == refusal(1, "bad, line 1: the header has no column \"id\"")
