@@ -1,6 +1,6 @@
 #!/bin/sh
-# Runs the built program, $PROGRAM, on a large day and on one huge clause, without exceptions and
-# with them.
+# Runs the built program, $PROGRAM, on a large day and on one huge clause: with a plain table, with
+# exceptions, and with remarks too.
 set -eu
 
 awk 'BEGIN {
@@ -55,3 +55,26 @@ awk 'BEGIN {
 test "$(tail -n 1 out | cut -d, -f1,2)" = 1,LEAK
 test "$(tail -n 1 out | cut -d, -f4 | tr ';' '\n' | wc -l)" -eq 269999
 test "$(tail -n 1 out | cut -d, -f5)" = 'leak [LEAK rank 100000 word 790004]'
+
+# Every row has remarks and links too. Each note's leak is cleared, so the faults decide as at first.
+sed '1s/$/,cleared_by,links/; 2,$s/$/,fixed; repaired; not found; no,is was has been at the meter/' \
+  excepting > clearing
+sed 's/no leak at meter/leak at the meter has been fixed/' notes > fixed
+"$PROGRAM" clearing fixed > out
+cut -d, -f1,2 out | cmp - expected
+test "$(cut -d, -f5 out | grep -cxF 'leak [LEAK rank 100000 word 3 cleared at word 9]')" = 500000
+
+# One clause has a quarter of a million cleared leaks, and every phrase of the table before a "no"
+# that's excepted. Only the last leak has too many links before its remark.
+awk 'BEGIN {
+  printf "id,note\n1,"
+  for (i = 0; i < 250000; i++) printf " leak was fixed"
+  for (i = 0; i < 20000; i++) printf " fault %d no key", i
+  printf " leak"
+  for (i = 0; i < 250000; i++) printf " was"
+  print " fixed"
+}' > long
+"$PROGRAM" clearing long > out
+test "$(tail -n 1 out | cut -d, -f1-3)" = '1,LEAK,leak [LEAK rank 100000 word 830001]'
+test "$(tail -n 1 out | cut -d, -f4 | tr ';' '\n' | wc -l)" -eq 20000
+test "$(tail -n 1 out | cut -d, -f5 | tr ';' '\n' | grep -c 'cleared at')" = 250000
