@@ -32,36 +32,38 @@ pub fn Verdict.code(self) -> Text? {
 }
 
 // `found` has every place where the note has a phrase, in any order.
-pub fn decide(words: [Word], found: [Occurrence]) -> Verdict {
+pub fn decide(words: [Word], take found: List<Occurrence>) -> Verdict {
   require every each in found { each.start < each.end <= words.size }
+
+  spec given = old found
 
   // The code is that of a phrase that was found, isn't cancelled, and isn't beaten by another such.
   claim if result.code() is some(code) {
     winner = result.standing[0]
-    winner.phrase.code == code and found.has(winner) and not is_cancelled(words, winner)
+    winner.phrase.code == code and given.has(winner) and not is_cancelled(words, winner)
   }
 
-  claim every other in found {
+  claim every other in given {
     if not is_cancelled(words, other) {
       result.code() is not none and not beats(other, result.standing[0])
     }
   }
 
   // The ties that the spec leaves open are settled in one way too.
-  claim every other in found {
+  claim every other in given {
     if not is_cancelled(words, other) { not ranking.precedes(other, result.standing[0]) }
   }
 
   // Nothing is lost, repeated or put in the wrong list.
-  claim is_permutation(result.standing + result.cancelled_places(), found)
+  claim is_permutation(result.standing + result.cancelled_places(), given)
   claim every each in result.standing { not is_cancelled(words, each) }
   claim every each in result.cancelled_places() { is_cancelled(words, each) }
   claim every each in result.cancelled { is_explained(words, each) }
 
   // Each list is in order of precedence, all the way down.
   claim ranking.is_in_order(result.standing) and ranking.is_in_order(result.cancelled_places())
-  claim result.standing == ranking.ranked(found.filter(each => not is_cancelled(words, each)))
-  claim result.cancelled_places() == ranking.ranked(found.filter(each => is_cancelled(words, each)))
+  claim result.standing == ranking.ranked(given.filter(each => not is_cancelled(words, each)))
+  claim result.cancelled_places() == ranking.ranked(given.filter(each => is_cancelled(words, each)))
 
   var clauses = Clauses(words), standing = List<Occurrence>(), cancelled = List<Cancellation>()
   for place in take ranking.ranked(found) {
