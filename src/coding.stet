@@ -2,6 +2,7 @@
 // phrases to the code.
 part proofs/exceptions
 
+import ./clearing { clears_at }
 import ./negation { is_negated }
 import ./ranking { Occurrence, Phrase, beats }
 import ./search { Finder, occurs }

@@ -18,6 +18,7 @@ pub type Exceptions = Frozen<List<List<Word>>>
 // The words of each remark, such as "not found", that clears a row's phrase by following it, and
 // the links, such as "was", that may come between the two.
 pub data Clearing { remarks: List<List<Word>> = [], links: List<Text> = [] }
+  where every remark in remarks { remark.size > 0 }
 
 // A place where a note has a phrase. It covers the note's words from `start` up to `end`.
 pub data Occurrence { phrase: Phrase, start: Size, end: Size }

@@ -62,11 +62,17 @@ pub fn decide(words: [Word], take found: List<Occurrence>) -> Verdict {
 
   // Each list is in order of precedence, all the way down.
   claim ranking.is_in_order(result.standing) and ranking.is_in_order(result.cancelled_places())
-  claim result.standing == ranking.ranked(given.filter(each => not is_cancelled(words, each)))
-  claim result.cancelled_places() == ranking.ranked(given.filter(each => is_cancelled(words, each)))
+  claim result.standing == ranking.ranked(given).filter(each => not is_cancelled(words, each))
+  claim result.cancelled_places() == ranking.ranked(given).filter(each => is_cancelled(words, each))
 
   var clauses = Clauses(words), standing = List<Occurrence>(), cancelled = List<Cancellation>()
-  for place in take ranking.ranked(found) {
+  for index, place in take ranking.ranked(found) {
+    spec done = ranking.ranked(given)[..index]
+
+    invariant standing == done.filter(each => not is_cancelled(words, each))
+    invariant cancelled.map(each => each.place) == done.filter(each => is_cancelled(words, each))
+    invariant every each in cancelled { is_explained(words, each) }
+
     if clauses.negates(place) {
       cancelled.push(Cancellation { place, reason: :negated })
     } else if clearing.find_remark(words, place) is some(at) {
@@ -96,14 +102,7 @@ pub proof fn has_one_verdict(words: [Word], a: [Occurrence], b: [Occurrence]) {
 
   claim decide(words, a) == decide(words, b)
 
-  ranking.has_one_order(
-    a.filter(each => is_cancelled(words, each)),
-    b.filter(each => is_cancelled(words, each)),
-  )
-  ranking.has_one_order(
-    a.filter(each => not is_cancelled(words, each)),
-    b.filter(each => not is_cancelled(words, each)),
-  )
+  ranking.has_one_order(a, b)
 }
 
 // Ruling something out, as in "no leak" or "leak fixed", neither gives a note a code nor takes its
@@ -115,7 +114,7 @@ pub proof fn cancelled_phrase_changes_nothing(
   cancelled: Occurrence,
 ) {
   require with_it == without + [cancelled], is_cancelled(words, cancelled)
-  require every each in without { each.start < each.end <= words.size }
+  require every each in with_it { each.start < each.end <= words.size }
 
   claim decide(words, with_it).code() == decide(words, without).code()
 }

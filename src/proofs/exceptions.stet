@@ -47,7 +47,7 @@ proof fn other_row_occurs(a: Finder, b: Finder, row: Size, note: [Word], it: Occ
   }
 }
 
-// A row's place is still found if the row gains exceptions, and isn't newly negated.
+// A row's place is still found if the row gains exceptions, and isn't newly cancelled.
 proof fn still_stands(a: Finder, b: Finder, row: Size, note: [Word], it: Occurrence) {
   require row < a.entries.size, row < b.entries.size
   require keeps_exceptions(a.entries[row].phrase, b.entries[row].phrase)
@@ -59,6 +59,9 @@ proof fn still_stands(a: Finder, b: Finder, row: Size, note: [Word], it: Occurre
   }
 
   claim if it.phrase == a.entries[row].phrase and is_negated(note, moved) { is_negated(note, it) }
+  claim every at: Int {
+    if it.phrase == a.entries[row].phrase and clears_at(note, moved, at) { clears_at(note, it, at) }
+  }
 }
 
 // The two tables differ only in the order of each row's exceptions, or in repeating some.
@@ -122,6 +125,8 @@ spec fn twin(a: Finder, b: Finder, note: [Word], it: Occurrence) -> Occurrence {
   require have_same_exceptions(a, b), occurs(a.entries, note, it)
   claim bare(result) == bare(it) and occurs(b.entries, note, result)
   claim is_negated(note, result) == is_negated(note, it)
+  claim every at: Int { clears_at(note, result, at) == clears_at(note, it, at) }
+  claim is_cancelled(note, result) == is_cancelled(note, it)
 
   row = a.entries.find_where(entry => entry.phrase == it.phrase) else 0
   moved = Occurrence { ..it, phrase: b.entries[row].phrase }
