@@ -1,17 +1,26 @@
 // Codes one note from its text. The claims here are the spec's rules in full, from the table's
 // phrases to the code.
-part proofs/exceptions
+part proofs/exceptions, proofs/remarks
 
 import ./clearing { clears_at }
 import ./negation { is_negated }
 import ./ranking { Occurrence, Phrase, beats }
 import ./search { Finder, occurs }
+import ./spelling
 import ./verdict { Verdict, is_cancelled, is_explained }
 import ./words { Word }
 
 // The note has this phrase of the table, and no negation or remark cancels it.
 pub spec fn stands(finder: Finder, note: [Word], it: Occurrence) -> Bool {
   occurs(finder.entries, note, it) and not is_cancelled(note, it)
+}
+
+// One of the row's own remarks starts at `at`, with nothing but that row's links since the phrase.
+pub spec fn leads_to_remark(note: [Word], it: Occurrence, at: Int) -> Bool {
+  own = it.phrase.cleared_by.value
+  it.end <= at < note.size
+    and (every word in note[it.end..at] { own.links.has(word.text) })
+    and any remark in own.remarks { spelling.is_at(remark, note, at) }
 }
 
 pub fn judge(finder: Finder, text: Str) -> Verdict {
@@ -39,6 +48,11 @@ pub fn judge(finder: Finder, text: Str) -> Verdict {
   }
 
   claim every it in result.cancelled { is_explained(words.split(text), it) }
+
+  // A hazard isn't talked away by words that the analysts didn't choose, as in "leak not fixed".
+  claim every it in result.cancelled {
+    if it.reason is :cleared(at) { leads_to_remark(words.split(text), it.place, at) }
+  }
 
   claim ranking.is_in_order(result.standing) and ranking.is_in_order(result.cancelled_places())
 

@@ -14,6 +14,10 @@ spec fn is_filled(cells: [List<u8>]) -> Bool {
   }
 }
 
+spec fn has_no_negating_link(phrase: Phrase) -> Bool {
+  every link in phrase.cleared_by.value.links { not phrase.negations.has(link) }
+}
+
 pub fn read(file: [u8]) -> List<Phrase> {
   spec given = sheet.rows_in(file, columns)
 
@@ -25,6 +29,11 @@ pub fn read(file: [u8]) -> List<Phrase> {
   // In the report, an empty code can only mean that a note has none.
   claim if succeeds {
     every phrase in result { not phrase.code.is_empty() }
+  }
+
+  // Only links may come before a remark, so this keeps "leak not fixed" from being cleared.
+  claim if succeeds {
+    every phrase in result { has_no_negating_link(phrase) }
   }
 
   var phrases = List<Phrase>(), line_by_key = Map<Text, Int>()
@@ -57,6 +66,8 @@ fn read_row(line: Int, cells: [Text]) -> Phrase {
   claim if succeeds {
     words.split(result.text).size > 0 and not result.code.is_empty()
   }
+
+  claim if succeeds { has_no_negating_link(result) }
 
   text = unicode.words(cells[0]).join(" ")
   refuse_signs(line, "phrase", text)
