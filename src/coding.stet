@@ -1,13 +1,13 @@
 // Codes one note from its text. The claims here are the spec's rules in full, from the table's
 // phrases to the code.
-part proofs/exceptions, proofs/remarks
+part proofs/cell_order, proofs/exceptions, proofs/remarks
 
 import ./clearing { clears_at }
 import ./negation { is_negated }
-import ./ranking { Occurrence, Phrase, beats }
+import ./ranking { Clearing, Occurrence, Phrase, beats }
 import ./search { Finder, occurs }
 import ./spelling
-import ./verdict { Verdict, is_cancelled, is_explained }
+import ./verdict { Cancellation, Verdict, is_cancelled, is_explained }
 import ./words { Word }
 
 // The note has this phrase of the table, and no negation or remark cancels it.

@@ -1,0 +1,146 @@
+// The order of a cell's exceptions, remarks or links makes no difference to a note.
+part of coding
+
+// The two tables differ only in the order of each row's exceptions, remarks and links, or in
+// repeating some.
+pub spec fn have_same_cells(a: Finder, b: Finder) -> Bool {
+  a.entries.size == b.entries.size and every i in 0..a.entries.size {
+    keeps_cells(a.entries[i].phrase, b.entries[i].phrase)
+      and keeps_cells(b.entries[i].phrase, a.entries[i].phrase)
+  }
+}
+
+// The row `after` has all the exceptions, remarks and links of `before`, and is otherwise the same.
+pub spec fn keeps_cells(before: Phrase, after: Phrase) -> Bool {
+  keeps_exceptions(Phrase { ..before, cleared_by: after.cleared_by }, after)
+    and keeps_clearing(before, after)
+}
+
+// All that the report may show of an occurrence.
+pub spec fn bare(it: Occurrence) -> Occurrence {
+  phrase = Phrase { ..it.phrase, exceptions: Frozen.of([]), cleared_by: Frozen.of(Clearing {}) }
+  Occurrence { ..it, phrase }
+}
+
+// A cell's order doesn't change which phrases are reported, their order, or why they're cancelled.
+pub proof fn cell_order_is_ignored(a: Finder, b: Finder, text: Str) {
+  require have_same_cells(a, b)
+  claim judge(a, text).standing.map(it => bare(it)) == judge(b, text).standing.map(it => bare(it))
+  claim judge(a, text).cancelled_places().map(it => bare(it))
+    == judge(b, text).cancelled_places().map(it => bare(it))
+  claim judge(a, text).cancelled.map(it => it.reason)
+    == judge(b, text).cancelled.map(it => it.reason)
+  claim judge(a, text).code() == judge(b, text).code()
+
+  is_reported_alike(a, b, text)
+  is_reported_alike(b, a, text)
+  is_strictly_ranked(a, text)
+  is_strictly_ranked(b, text)  // Lists with the same members and no ties can only be equal.
+  lists_agree(judge(a, text).standing, judge(b, text).standing)
+
+  // It's the same for this list.
+  lists_agree(judge(a, text).cancelled_places(), judge(b, text).cancelled_places())
+
+  // No two phrases of a table cover the same words, so the entries at each position are twins.
+  note = words.split(text)
+  found = b.find_all(note)
+  prove every i in 0..judge(a, text).cancelled.size {
+    judge(a, text).cancelled[i].reason == judge(b, text).cancelled[i].reason
+  } by {
+    x = judge(a, text).cancelled[i]
+    y = judge(b, text).cancelled[i]
+    prove bare(x.place) == bare(y.place)
+    prove occurs(a.entries, note, x.place) and occurs(b.entries, note, y.place)
+    prove found.has(y.place) and found.has(twin(a, b, note, x.place))
+    prove twin(a, b, note, x.place) == y.place
+    reasons_agree(note, x, y)
+  }
+}
+
+proof fn reasons_agree(note: [Word], x: Cancellation, y: Cancellation) {
+  require is_explained(note, x), is_explained(note, y)
+  require is_negated(note, x.place) == is_negated(note, y.place)
+  require every at: Int { clears_at(note, x.place, at) == clears_at(note, y.place, at) }
+  claim x.reason == y.reason
+}
+
+// Each of `some_of` is in `all`, but for what `bare` leaves out.
+spec fn is_within(some_of: [Occurrence], all: [Occurrence]) -> Bool {
+  every it in some_of {
+    any other in all { bare(other) == bare(it) }
+  }
+}
+
+spec fn is_strict(all: [Occurrence]) -> Bool {
+  every j in 0..all.size {
+    every i in 0..j { ranking.precedes(all[i], all[j]) }
+  }
+}
+
+proof fn is_reported_alike(a: Finder, b: Finder, text: Str) {
+  require have_same_cells(a, b)
+  claim is_within(judge(a, text).standing, judge(b, text).standing)
+  claim is_within(judge(a, text).cancelled_places(), judge(b, text).cancelled_places())
+
+  note = words.split(text)
+  prove every it in judge(a, text).standing { judge(b, text).standing.has(twin(a, b, note, it)) }
+  prove every it in judge(a, text).cancelled_places() {
+    judge(b, text).cancelled_places().has(twin(a, b, note, it))
+  }
+}
+
+// Returns the occurrence of the same row at the same place, in the other table.
+spec fn twin(a: Finder, b: Finder, note: [Word], it: Occurrence) -> Occurrence {
+  require have_same_cells(a, b), occurs(a.entries, note, it)
+  claim bare(result) == bare(it) and occurs(b.entries, note, result)
+  claim is_negated(note, result) == is_negated(note, it)
+  claim every at: Int { clears_at(note, result, at) == clears_at(note, it, at) }
+  claim is_cancelled(note, result) == is_cancelled(note, it)
+
+  row = a.entries.find_where(entry => entry.phrase == it.phrase) else 0
+  moved = Occurrence { ..it, phrase: b.entries[row].phrase }
+  is_judged_alike(note, it, moved)
+  is_judged_alike(note, moved, it)
+  moved
+}
+
+proof fn is_judged_alike(note: [Word], x: Occurrence, y: Occurrence) {
+  require bare(x) == bare(y), keeps_cells(x.phrase, y.phrase), keeps_cells(y.phrase, x.phrase)
+  claim if is_negated(note, x) { is_negated(note, y) }
+  claim every at: Int {
+    if clears_at(note, x, at) { clears_at(note, y, at) }
+  }
+}
+
+proof fn is_strictly_ranked(finder: Finder, text: Str) {
+  claim is_strict(judge(finder, text).standing)
+    and is_strict(judge(finder, text).cancelled_places())
+
+  note = words.split(text)
+  found = finder.find_all(note)
+  strict_part(found, judge(finder, text).standing)
+
+  // Both lists are parts of what was found.
+  strict_part(found, judge(finder, text).cancelled_places())
+}
+
+proof fn strict_part(found: [Occurrence], listed: [Occurrence]) {
+  require ranking.has_one_per_place(found), ranking.is_in_order(listed)
+  require every it in listed { found.has(it) and listed.count_of(it) == 1 }
+  claim is_strict(listed)
+
+  prove every j in 0..listed.size {
+    every i in 0..j { listed[i] != listed[j] }
+  }
+}
+
+proof fn lists_agree(a: [Occurrence], b: [Occurrence]) {
+  require is_strict(a), is_strict(b), is_within(a, b), is_within(b, a)
+  claim a.map(it => bare(it)) == b.map(it => bare(it))
+  decreases a.size
+
+  if a.size > 0 {
+    prove b.size > 0 and bare(a[0]) == bare(b[0])
+    lists_agree(a[1..], b[1..])
+  }
+}
