@@ -52,16 +52,7 @@ pub proof fn cell_order_is_ignored(a: Finder, b: Finder, text: Str) {
     prove bare(x.place) == bare(y.place)
     prove occurs(a.entries, note, x.place) and occurs(b.entries, note, y.place)
     prove found.has(y.place) and found.has(twin(a, b, note, x.place))
-    prove twin(a, b, note, x.place) == y.place
-    reasons_agree(note, x, y)
   }
-}
-
-proof fn reasons_agree(note: [Word], x: Cancellation, y: Cancellation) {
-  require is_explained(note, x), is_explained(note, y)
-  require is_negated(note, x.place) == is_negated(note, y.place)
-  require every at: Int { clears_at(note, x.place, at) == clears_at(note, y.place, at) }
-  claim x.reason == y.reason
 }
 
 // Each of `some_of` is in `all`, but for what `bare` leaves out.
