@@ -96,16 +96,21 @@ the finer points.
 clauses:
 - Every phrase is found wherever a note has its words, divided into clauses in the same way, and
   nowhere else. Each place is counted once, overlapping or not, as either standing or cancelled.
-- A phrase is cancelled exactly when one of its negations is earlier in its clause, and is
-  either the word just before it or outside all of that row's exceptions. A cancelled phrase never
-  sets the code, and the code is the same as if it hadn't been found.
+- A phrase is cancelled exactly when a negation cancels it, by steps 2 and 3 above, or a remark
+  clears it, by all of step 4. A cancelled phrase never sets the code, and the code is the same as
+  if it hadn't been found.
+- A cancelled phrase is marked as cleared exactly when no negation cancels it, and the mark is where
+  the earliest remark that clears it starts. Nothing but its own row's links lies between the two,
+  and no link is one of that row's negations.
 - Giving a row more exceptions never cancels its phrase where it stood, and never changes where
   another row's phrase stands.
+- Giving a row more remarks or links never makes its phrase stand where it was cancelled, and never
+  changes where another row's phrase stands.
 - A note gets a code exactly when some phrase isn't cancelled. It's the code of such a phrase, and
   no other such phrase has a higher rank, or the same rank and an earlier start.
 - The standing phrases and the cancelled ones are each in order: by rank, then start, then length.
 - Tables with the same phrases in any order give a note the same code, and the same two lists. So
-  do tables that differ only in the order of a cell's exceptions.
+  do tables that differ only in the order of a cell's exceptions, remarks or links.
 - The table has one phrase for each row that isn't blank. Each has a word and a code, and none is
   there twice.
 - Read back as CSV, the report has its header and then one row for each note, in the file's order.
@@ -119,17 +124,18 @@ rely on the claims of Stet's libraries, and the search library's rest on a check
 that it makes on every run.
 
 **Only tested:**
-- Splitting text into words and clauses, and ignoring case. Of this, it's only proved that no word
-  is empty or has a space or a `|`.
-- Turning a table row's cells into its phrase, code, rank, negations and exceptions.
+- Splitting text into words and clauses, numbering the clauses in turn, and ignoring case. Of this,
+  it's only proved that no word is empty or has a space or a `|`.
+- Turning a table row's cells into its phrase, code, rank, negations, exceptions, remarks and
+  links.
 - Which files are accepted and which are refused, and the messages and line numbers.
-- Writing the two lists into the report's last three columns.
+- Writing the two lists, and where each phrase was cleared, into the report's last three columns.
 - Opening and reading the files that the command line names, noticing lost output, and the other
   exit codes.
 
 Whole reports are compared with a separate model of the spec, on generated notes and shuffled
-tables, with exceptions and without. Those include "but", words such as can't and 1.5, and phrases
-that run over a clause's end.
+tables, with and without exceptions, remarks and links. Those include "but", words such as can't and
+1.5, and phrases that run over a clause's end.
 
 Both files and the report are held in memory. Half a million notes against 20,000 phrases take
 1.5 to 7 seconds and 100 to 200 MB, more as the phrases vary and the notes have more of them. At
@@ -138,3 +144,7 @@ worst, the search takes time in proportion to a note's length times that of the 
 Exceptions add little, if a row has a few. They're tried one by one, so 2,000 on one row add about 7
 seconds if each of those notes needs them. A clause may be read once for each different cell of
 exceptions among its phrases, which takes 4 seconds for a single clause with 20,000 such cells.
+
+Remarks and links also add little if a row has a few, even in one huge clause. They too are tried
+one by one, so if each of those notes needs them, 2,000 remarks on one row add about 10 seconds, and
+2,000 links about 4.
