@@ -60,8 +60,8 @@ None.
 - A row that has only exceptions, remarks or links isn't blank, and is refused.
 - A mistake in a row's links is refused even if the row has no remarks.
 - An exception only stops the remarks whose words it covers. It may cover the phrase or a link.
-- Each of a row's remarks is tried at each place, so one that fails doesn't hide a shorter, longer or
-  later one.
+- Each of a row's remarks is tried at each place, so one that fails doesn't hide a shorter, longer
+  or later one.
 - A remark clears only its own row's phrase. So where just "leak" has the remark "fixed", "gas leak
   fixed" still gets the code of a row for "gas leak".
 - A phrase's own words don't cancel it, so "no access" may list "no" as a negation.

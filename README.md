@@ -26,7 +26,7 @@ Both are UTF-8 CSV with a header. Columns may be in any order, and other columns
 - **The table** has `phrase`, `code`, `rank` and `negations`. A rank is a whole number, and the
   largest is the highest. Negations are single words with spaces between them, such as
   `no not w/o`, or nothing. A phrase may be listed only once.
-- **The table may also have** one column of `exceptions`: sayings that aren't about that row's
+- **The table may also have** one column of `exceptions`: wordings that aren't about that row's
   phrase, with semicolons between them, such as `no access; no key; no one home`. Blank pieces are
   skipped. An exception needs a word, and can't have a clause end inside it, such as a comma, a line
   break or "but". One that shares no word with its row's negations or remarks does nothing.
@@ -83,11 +83,11 @@ the finer points.
   leak cancelled.
 - Each word of the negations cell is a negation by itself. So "no sign of" is three, and cancels
   the leak in "smell of leak".
-- A remark clears whatever doubt comes after it, so "leak fixed?" and "leak fixed but still dripping"
-  are cleared.
+- A remark clears whatever doubt comes after it, so "leak fixed?" and "leak fixed but still
+  dripping" are cleared.
 - A remark `no` can clear "leak at meter no. 12", unless an exception such as `meter no` covers it.
 - A remark may be about something else. The example table clears "leak, meter fixed", since "meter"
-  is a link, and "dog inside fence", since it has no exception for that.
+  is a link, and "dog inside fence", since none of its exceptions covers that.
 - The notes must be well-formed CSV, or the whole day is refused. A quoted note runs to its closing
   quote, over any lines, so two stray quotes can make one note of several.
 
