@@ -1,9 +1,16 @@
 # Notes
 
 ## Open questions about the spec
-None.
+Two cases of a repeated phrase aren't settled by the ticket, so the rules below decide them:
+- Should a table be accepted if one row has a word as a link, and another row for the same phrase
+  has it as a negation? It's refused, since joining them would break rule 1, and dropping either
+  would break rule 10.
+- If the rows spell the phrase differently, as "leak" and "Leak", which should the report show? The
+  earlier row's would break rule 4, so it shows the one that sorts first.
 
 ## Rules that must always hold
+Rows that have the same phrase, code and rank count as one row, here and below.
+
 1. A phrase is cancelled exactly when it's negated or cleared, and then never sets the code.
    - It's negated when one of its negations is earlier in its clause, and is either the word just
      before it or outside all of that row's exceptions.
@@ -25,6 +32,8 @@ None.
    phrase stands.
 8. Adding a remark or a link never makes a cancelled phrase stand, and never changes whether another
    row's phrase stands.
+9. Pasting in an exact copy of a row never changes the report.
+10. No negation, exception, remark or link of a repeated row is lost.
 
 ## Other rules that a user would notice
 - Only the marks that README.md lists, a line break and the word "but" end a clause. So "no dog or
@@ -36,7 +45,15 @@ None.
 - The notes must be well-formed CSV. One unquoted `5" pipe` gets the whole day refused. A stray
   quote that opens a note, with another that ends a later one, makes one note of the lines between.
 - Of two phrases that have the same rank and start at the same word, the longer one wins.
-- A table that lists a phrase twice is refused, so that the order of the rows never has to choose.
+- Two rows have the same phrase if it has the same words, divided into clauses in the same way. So
+  "Gate-Locked." repeats "gate locked", and "gate, locked" doesn't.
+- A repeat with another code or rank is refused, so that the order of the rows never has to choose.
+  The message has its own line, and the line where the phrase was first listed. A mistake in its
+  own cells is reported ahead of that.
+- A link and a negation that clash between rows are reported at the row that brings the second of
+  them, with the line where the phrase was first listed.
+- Spellings of a repeated phrase sort by Unicode code point, so the report shows "Leak" rather than
+  "leak", and "gate locked" rather than "gate-locked".
 - Only ranks order codes. A code is just a label, and a skip code needn't outrank an estimate code.
 - A word is a run of letters and digits, in any script. Accents count, and there's no stemming:
   "dog" matches neither "dogs" nor "dog's", and "can't" doesn't match "cant".
