@@ -87,7 +87,7 @@ the finer points.
   dripping" are cleared.
 - A remark `no` can clear "leak at meter no. 12", unless an exception such as `meter no` covers it.
 - A remark may be about something else. The example table clears "leak, meter fixed", since "meter"
-  is a link, and "dog inside fence", since none of its exceptions covers that.
+  is a link.
 - The notes must be well-formed CSV, or the whole day is refused. A quoted note runs to its closing
   quote, over any lines, so two stray quotes can make one note of several.
 

@@ -65,6 +65,7 @@ test "the example table clears a leak that's fixed and a dog that's shut in" wit
       "leak: none",
       "leak at the meter was repaired",
       "leak has now been fixed",
+      "dog inside",
       "dog is inside",
       "dog was tied up",
     ] {
@@ -75,17 +76,14 @@ test "the example table clears a leak that's fixed and a dog that's shut in" wit
     expect example_code("leak needs to be fixed") == "SKIP-HAZARD"
     expect example_code("leak has not been fixed") == "SKIP-HAZARD"
     expect example_code("dog loose inside") == "SKIP-DOG"
+    expect example_code("dog inside fence") == "SKIP-DOG"
+    expect example_code("dog is inside fence") == "SKIP-DOG"
   })
 }
 
 test "the example table clears the doubtful notes that README.md lists" with scenarios {
   with_tool(() => {
-    for note in [
-      "leak fixed?",
-      "leak fixed but still dripping",
-      "leak, meter fixed",
-      "dog inside fence",
-    ] {
+    for note in ["leak fixed?", "leak fixed but still dripping", "leak, meter fixed"] {
       expect example_code(note) == ""
     }
   })
