@@ -25,7 +25,7 @@ Both are UTF-8 CSV with a header. Columns may be in any order, and other columns
 
 - **The table** has `phrase`, `code`, `rank` and `negations`. A rank is a whole number, and the
   largest is the highest. Negations are single words with spaces between them, such as
-  `no not w/o`, or nothing. A phrase may be listed only once.
+  `no not w/o`, or nothing.
 - **The table may also have** one column of `exceptions`: wordings that aren't about that row's
   phrase, with semicolons between them, such as `no access; no key; no one home`. Blank pieces are
   skipped. An exception needs a word, and can't have a clause end inside it, such as a comma, a line
@@ -36,6 +36,11 @@ Both are UTF-8 CSV with a header. Columns may be in any order, and other columns
 - **It may have one column of `links`,** the words that may come between the phrase and a remark,
   such as `was at the valve`. They're written as negations are, and a link that's also one of its
   row's negations is a mistake. Links with no remarks do nothing.
+- **A phrase may be listed again,** anywhere in the table, with the same code and rank. Its rows then
+  count as one, which has all of their negations, exceptions, remarks and links. So a link from one
+  leads to a remark from another, and a link that's a negation in any of them is a mistake. So is a
+  repeat with another code or rank: `HAZ` isn't `haz`, though `090` is `90`. If the rows spell the
+  phrase differently, the report shows the spelling that sorts first, such as "Leak" before "leak".
 - **Signs aren't matched,** so a phrase, an exception or a remark that has any of `< > = ≤ ≥ ≠` is a
   mistake. Notes may have them, and there they only separate words.
 - **The notes** have `id` and `note`. If the file is left out or is `-`, they're read from standard

@@ -152,6 +152,30 @@ test "a link that's a negation or isn't one word is a mistake, and so is a comma
   })
 }
 
+test "a repeat with another code or rank is a mistake, and so is a sign in its remark"
+    with scenarios {
+  with_tool(() => {
+    heading = "phrase,code,rank,negations"
+    write_file("code", "{heading}\nleak,HAZ,100,no\ndog,DOG,40,no\nleak,haz,100,no\n")
+    expect run_command("code notes")
+      == refusal(1, "code, line 4: the phrase \"leak\" is already on line 2")
+
+    write_file(
+      "rank",
+      "{heading}\ndog,DOG,40,no\nleak,HAZ,100,no\nleak,HAZ,100,not\nleak,HAZ,99,no\n",
+    )
+    expect run_command("rank notes")
+      == refusal(1, "rank, line 5: the phrase \"leak\" is already on line 3")
+
+    write_file(
+      "sign",
+      "{heading},exceptions,cleared_by,links\nleak,HAZ,100,no,,fixed,\nleak,HAZ,100,no,,psi ≥ 5,\n",
+    )
+    expect run_command("sign notes")
+      == refusal(1, "sign, line 3: the remark \"psi ≥ 5\" has the sign ≥, but signs aren't matched")
+  })
+}
+
 test "a file that can't be read, or a wrong command line, exits with 2" with scenarios {
   with_tool(() => {
     expect run_command("x notes") == refusal(2, "\"x\": no such file or folder")

@@ -1,5 +1,6 @@
 // Reads the analysts' table, and refuses a row that could never match or is ambiguous.
 import unicode
+import ./joining { Joiner }
 import ./ranking { Clearing, Phrase }
 import ./search
 import ./sheet { Mistake, Sheet }
@@ -23,8 +24,7 @@ pub fn read(file: [u8]) -> List<Phrase> {
 
   claim if succeeds { search.is_usable(result) }
 
-  // No row is dropped but a blank one, and no phrase is made up.
-  claim if succeeds { result.size == given.count(cells => is_filled(cells)) }
+  claim if succeeds { result.size <= given.count(cells => is_filled(cells)) }
 
   // In the report, an empty code can only mean that a note has none.
   claim if succeeds {
@@ -36,30 +36,21 @@ pub fn read(file: [u8]) -> List<Phrase> {
     every phrase in result { has_no_negating_link(phrase) }
   }
 
-  var phrases = List<Phrase>(), line_by_key = Map<Text, Int>()
+  var joiner = Joiner()
   var input = Sheet(file, columns, optional: optional_columns)
   while input.next() is some(cells) {
     spec done = given.size - input.remaining().size
 
     invariant 0 <= done and input.remaining() == given[done..]
-    invariant phrases.size == given[..done].count(each => is_filled(each))
-    invariant every phrase in phrases { line_by_key.has(search.key_of(phrase)) }
 
     // A spreadsheet saves a blank row as a row of empty cells.
     if cells.all(cell => cell.is_blank()) { continue }
 
     line = input.line()
-    phrase = read_row(line, cells)
-    key = search.key_of(phrase)
-    if line_by_key.get(key) is some(first) {
-      fail Mistake { line, message: "the phrase \"{phrase.text}\" is already on line {first}" }
-    }
-
-    line_by_key[key] = line
-    phrases.push(phrase)
+    joiner.add(line, read_row(line, cells))
   }
 
-  phrases
+  joiner.into_phrases()
 }
 
 fn read_row(line: Int, cells: [Text]) -> Phrase {

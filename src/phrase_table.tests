@@ -26,7 +26,7 @@ test "negations are single words with spaces between them" {
   expect read_rows("dog,S01,1,\"{negations}\"") fails Mistake { line: 2, .. }
 }
 
-test "a phrase can't be listed twice, however it's typed" {
+test "a phrase can't be listed again with another code and rank, however it's typed" {
   expect read_rows("gate locked,S01,1,\ndog,S02,1,\nGate-Locked.,S03,2,") fails Mistake {
     line: 4,
     message: "the phrase \"Gate-Locked.\" is already on line 2",
@@ -167,4 +167,79 @@ test "a table may have a column of remarks or of links alone, but not two of eit
   column = each("cleared_by", "links")
   expect read("phrase,code,rank,negations,{column}\nleak,S01,1,no,was\n").size == 1
   expect read("{column},phrase,code,rank,negations,{column}\n") fails Mistake { line: 1, .. }
+}
+
+fn read_full_rows(rows: [Text]) -> List<Phrase> {
+  read("phrase,code,rank,negations,exceptions,cleared_by,links\n{rows.join("\n")}\n")
+}
+
+test "rows that repeat a phrase are read as one row, which lists nothing twice" {
+  expect read_full_rows([
+    "leak,HAZ,90,no,no key,fixed,was",
+    "dog,DOG,40,,,,",
+    "leak, HAZ ,090,not NO,No-Key; no access,repaired; FIXED,is was",
+    "leak,HAZ,+90,,,,",
+    "dog,DOG,40,friendly,,,",
+  ])
+    == read_full_rows([
+      "leak,HAZ,90,no not,no key; no access,fixed; repaired,was is",
+      "dog,DOG,40,friendly,,,",
+    ])
+}
+
+test "a repeat with another code or rank names its own line, and the first" {
+  code_and_rank = each("haz,100", "HAZ,99", "H AZ,100", "HAZ,-100")
+  rows = "dog,DOG,40,no\nleak,HAZ,100,no\nLEAK,HAZ,100,not\nLeak,{code_and_rank},no\n??,,,"
+  expect read_rows(rows) fails Mistake {
+    line: 5,
+    message: "the phrase \"Leak\" is already on line 3",
+  }
+}
+
+test "a repeated row's cells are checked like any other's" {
+  row = each(
+    "leak>,HAZ,100,,,,",
+    "leak,,100,,,,",
+    "leak,HAZ,,,,,",
+    "leak,HAZ,100,no|not,,,",
+    "leak,HAZ,100,,??,,",
+    "leak,HAZ,100,no,,psi ≥ 5,",
+    "leak,HAZ,100,,,,was;is",
+    "leak,HAZ,100,never,,,never",
+  )
+  expect mistake_in(["leak,HAZ,100,no,,fixed,", row]) == mistake_in(["dog,DOG,1,,,,", row])
+}
+
+fn mistake_in(rows: [Text]) -> Mistake {
+  _ = read_full_rows(rows) catch e { return e }
+  panic("the rows have a mistake")
+}
+
+test "a link can't be a negation in another row of its phrase, whichever comes first" {
+  negating = "leak,HAZ,100,no Never,,,"
+  linking = "leak,HAZ,100,,,{each("fixed", "")},was NEVER"
+  plain = "leak,HAZ,100,not,,,is"
+  expect read_full_rows(
+    each(
+      [negating, plain, linking],
+      [linking, plain, negating],
+      [plain, negating, linking],
+      [plain, linking, negating],
+    )
+  ) fails Mistake {
+    line: 4,
+    message: "\"never\" is both a link and a negation of \"leak\", first listed on line 2",
+  }
+}
+
+test "a repeated phrase has the spelling that sorts first, whichever row has it" {
+  (least, other) =
+    each(("Leak", "leak"), ("gate locked", "gate-locked"), ("dog", "dog."), ("dog", "ｄｏｇ"))
+  spellings: List<Text> = each([least, other], [other, least], [other, least, other])
+  expect read_full_rows(spellings.map(text => "{text},A,1,,,,"))
+    == [Phrase { text: least, code: "A", rank: 1 }]
+}
+
+test "a phrase with a clause end inside it doesn't repeat one without" {
+  expect read_rows("gate locked,A,1,\n\"gate, locked\",A,1,").size == 2
 }

@@ -341,3 +341,99 @@ test "with no links, a remark must come straight after the phrase" {
 
     """
 }
+
+test "copies of a row are reported as that one row" {
+  table_file = """
+    phrase,code,rank,negations
+    leak,HAZ,100,no
+    dog,DOG,40,no
+    leak,HAZ,100,no
+    leak,HAZ,100,no
+    """
+
+  notes = """
+    id,note
+    1,"dog, leak"
+    2,"no leak, dog"
+    """
+
+  expect report_with(table_file, notes) == header + """
+    1,HAZ,leak [HAZ rank 100 word 2],dog [DOG rank 40 word 1],
+    2,DOG,dog [DOG rank 40 word 3],,leak [HAZ rank 100 word 2]
+
+    """
+}
+
+test "a repeated row adds its negations, and an empty cell takes none away" {
+  table_file = """
+    phrase,code,rank,negations
+    leak,HAZ,100,no
+    dog,DOG,40,no
+    leak,HAZ,100,without
+    leak,HAZ,100,
+    """
+
+  notes = """
+    id,note
+    1,no leak
+    2,read without leak
+    3,without dog
+    4,leak
+    """
+
+  expect report_with(table_file, notes) == header + """
+    1,,,,leak [HAZ rank 100 word 2]
+    2,,,,leak [HAZ rank 100 word 3]
+    3,DOG,dog [DOG rank 40 word 2],,
+    4,HAZ,leak [HAZ rank 100 word 1],,
+
+    """
+}
+
+test "a link from one row of a phrase leads to a remark from another" {
+  table_file = """
+    phrase,code,rank,negations,exceptions,cleared_by,links
+    leak,HAZ,100,no,,fixed,
+    leak,HAZ,100,,no access,repaired,was
+    gate locked,LOCK,70,,,,
+    leak,HAZ,100,,,,now
+    """
+
+  notes = """
+    id,note
+    1,"leak was now fixed, gate locked"
+    2,leak now repaired
+    3,no access due to leak
+    4,no sign of leak
+    5,leak being fixed
+    """
+
+  expect report_with(table_file, notes) == header + """
+    1,LOCK,gate locked [LOCK rank 70 word 5],,leak [HAZ rank 100 word 1 cleared at word 4]
+    2,,,,leak [HAZ rank 100 word 1 cleared at word 3]
+    3,HAZ,leak [HAZ rank 100 word 5],,
+    4,,,,leak [HAZ rank 100 word 4]
+    5,HAZ,leak [HAZ rank 100 word 1],,
+
+    """
+}
+
+test "an exception from one row of a phrase stops a remark from another" {
+  table_file = """
+    phrase,code,rank,negations,exceptions,cleared_by,links
+    dog,DOG,90,no,,inside,is
+    dog, DOG ,090,,inside fence,,
+    """
+
+  notes = """
+    id,note
+    1,dog is inside
+    2,dog inside fence
+    """
+
+  expect report_with(table_file, notes) == header + """
+    1,,,,dog [DOG rank 90 word 1 cleared at word 3]
+    2,DOG,dog [DOG rank 90 word 1],,
+
+    """
+}
