@@ -144,6 +144,30 @@ fn cleared_at(row: Row, note: [Typed], start: Int) -> Int? {
   remarks_after(row, note, start).filter(place => place.1.is_empty()).map(place => place.0).min()
 }
 
+fn Row.has_phrase(self, phrase: [Typed]) -> Bool {
+  @phrase.size == phrase.size and is_at(@phrase, as_read(phrase), 0)
+}
+
+// A row that repeats an earlier row's phrase adds its lists to that row.
+fn joined(rows: [Row]) -> List<Row> {
+  var all = List<Row>()
+  for row in rows {
+    at = all.find_where(earlier => earlier.has_phrase(row.phrase)) else {
+      all.push(row)
+      continue
+    }
+
+    edit earlier = all[at]
+    earlier.phrase = [earlier.phrase, row.phrase].sorted_by(phrase => shown(phrase))[0]
+    earlier.negations.extend(row.negations)
+    earlier.exceptions.extend(row.exceptions)
+    earlier.remarks.extend(row.remarks)
+    earlier.links.extend(row.links)
+  }
+
+  all
+}
+
 // Tries every rank from the highest, every start from the earliest and every length from the
 // longest.
 fn expected_cells(rows: [Row], note: [Typed]) -> List<Text> {
@@ -237,9 +261,7 @@ fn draw_table(edit rng: random.Rng, from: [Token], notes: [List<Typed>]) -> List
     phrase = draw_words(edit rng, from, length)
     negation_count = rng.below(3)
     negations = draw_tokens(edit rng, from, negation_count)
-    if rows.any(row => row.phrase.size == length and is_at(row.phrase, as_read(phrase), 0)) {
-      continue
-    }
+    if rows.any(row => row.has_phrase(phrase)) { continue }
 
     exceptions = draw_pieces(edit rng, notes)
     rows.push(Row { phrase, code: "C{number}", rank: rng.below(3), negations, exceptions })
@@ -307,7 +329,61 @@ test "the report matches the model, in any order of the table's rows and of thei
   }
 }
 
-// The comparison above would still pass if its draws stopped reaching the cases that it's for.
+// Gives the phrase new capitals, and new gaps that divide it into the same clauses.
+fn retyped(edit rng: random.Rng, phrase: [Typed]) -> List<Typed> {
+  var all = List<Typed>()
+  for it in as_read(phrase) {
+    gaps = Gap.all.filter(gap => gap is not :newline and gap.ends_clause == it.gap.ends_clause)
+    all.push(Typed { ..it, gap: gaps[rng.below(gaps.size)], in_capitals: rng.below(4) == 0 })
+  }
+
+  all
+}
+
+// Deals each row's lists out among one to three rows, and shuffles them all.
+fn dealt_out(edit rng: random.Rng, rows: [Row]) -> List<Row> {
+  var all = List<Row>()
+  for row in rows {
+    var shares = List<Row>()
+    for _ in 0..=rng.below(3) {
+      phrase = retyped(edit rng, row.phrase)
+      shares.push(Row { phrase, code: row.code, rank: row.rank, negations: [], exceptions: [] })
+    }
+
+    count = shares.size
+    for it in row.negations { shares[rng.below(count)].negations.push(it) }
+    for it in row.exceptions { shares[rng.below(count)].exceptions.push(it) }
+    for it in row.remarks { shares[rng.below(count)].remarks.push(it) }
+    for it in row.links { shares[rng.below(count)].links.push(it) }
+    all.append(shares)
+  }
+
+  rng.shuffle(edit all)
+  all
+}
+
+test "repeated phrases match the model, in any order and with copies pasted anywhere" (seed: u64) {
+  var rng = random.new(seed)
+  (drawn_rows, drawn_notes) = draw_day(edit rng)
+  whole_rows = with_remarks(edit rng, drawn_rows, drawn_notes)
+  notes = drawn_notes + draw_link_runs(edit rng, whole_rows)
+  var rows = dealt_out(edit rng, whole_rows), expected = List<List<Text>>()
+  joined_rows = joined(rows)
+  for id, note in notes { expected.push(["{id}"] + expected_cells(joined_rows, note)) }
+
+  expect actual_rows(rows, notes) == expected
+  for _ in 0..rows.size / 2 {
+    pasted = rows[rng.below(rows.size)]
+    rows.insert(rng.below(rows.size + 1), pasted)
+  }
+
+  expect actual_rows(rows, notes) == expected
+  rng.shuffle(edit rows)
+  expect actual_rows(rows, notes) == expected
+}
+
+// The comparisons above would still pass if their draws stopped reaching the cases that they're
+// for.
 test "the drawn notes have each hard kind of phrase, both standing and cancelled" {
   want_negated = each(false, true)
   var rng = random.new(1), found = List<List<Typed>>()
