@@ -1,6 +1,6 @@
 #!/bin/sh
 # Runs the built program, $PROGRAM, on a large day and on one huge clause: with a plain table, with
-# exceptions, and with remarks too.
+# exceptions, with remarks too, and with repeated rows.
 set -eu
 
 awk 'BEGIN {
@@ -78,3 +78,17 @@ awk 'BEGIN {
 test "$(tail -n 1 out | cut -d, -f1-3)" = '1,LEAK,leak [LEAK rank 100000 word 830001]'
 test "$(tail -n 1 out | cut -d, -f4 | tr ';' '\n' | wc -l)" -eq 20000
 test "$(tail -n 1 out | cut -d, -f5 | tr ';' '\n' | grep -c 'cleared at')" = 250000
+
+# Pasting a row 20,000 times changes nothing. Trying each copy's lists on every note would take many
+# minutes.
+awk '{ print } NR == 2 { row = $0 } NR > 2 { print row }' clearing > pasted
+"$PROGRAM" clearing fixed > out
+"$PROGRAM" pasted fixed | cmp - out
+
+# Each of 200,000 rows adds something to all four of one phrase's lists, and none of it is lost.
+awk 'BEGIN {
+  print "phrase,code,rank,negations,exceptions,cleared_by,links"
+  for (i = 0; i < 200000; i++) print "leak,LEAK,1,n" i ",n" i " key,r" i ",k" i
+}' > joining
+printf 'id,note\n1,n0 leak\n2,n199999 leak\n3,n100000 key leak\n4,leak k0 k199999 r100000\n' > few
+test "$("$PROGRAM" joining few | cut -d, -f1,2 | tr '\n' ' ')" = 'id,code 1, 2, 3,LEAK 4, '
