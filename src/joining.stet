@@ -4,10 +4,16 @@ import ./search { key_of }
 import ./sheet { Mistake }
 import ./words { Word }
 
-// The rows so far, by their phrases' keys. Only a phrase that's repeated pays for a pool.
-pub type Joiner { firsts: Map<Text, FirstRow>, pools: Map<Text, Pool> }
+pub type Joiner {
+  // The first row of each phrase so far, and where it is.
+  firsts: List<Phrase> = [],
+  place_by_key: Map<Text, Place> = Map(),
 
-data FirstRow { line: Int, row: Phrase }
+  // Only a phrase that's repeated pays for a pool, which is under its index in `firsts`.
+  pools: Map<Size, Pool> = Map(),
+}
+
+data Place { line: Int, index: Size }
 
 // All that the rows of one phrase have listed. With sets, joining a row takes no longer than
 // reading it, and a copy adds nothing to try on each note.
@@ -19,24 +25,26 @@ data Pool {
   links: Set<Text> = Set(),
 }
 
-pub fn Joiner.new() -> Joiner { Joiner { firsts: Map(), pools: Map() } }
+pub fn Joiner.new() -> Joiner { Joiner {} }
 
 pub fn Joiner.add(edit self, line: Int, take row: Phrase) {
   key = key_of(row)
-  first = @firsts.get(key) else {
-    @firsts[key] = FirstRow { line, row }
+  place = @place_by_key.get(key) else {
+    @place_by_key[key] = Place { line, index: @firsts.size }
+    @firsts.push(row)
     return
   }
 
-  if row.code != first.row.code or row.rank != first.row.rank {
-    fail Mistake { line, message: "the phrase \"{row.text}\" is already on line {first.line}" }
+  first = @firsts[place.index]
+  if row.code != first.code or row.rank != first.rank {
+    fail Mistake { line, message: "the phrase \"{row.text}\" is already on line {place.line}" }
   }
 
-  edit pool = @pools.get_or_insert_by(key, () => Pool(first.row))
+  edit pool = @pools.get_or_insert_by(place.index, () => Pool(first))
   if pool.find_clash(row) is some(word) {
     fail Mistake {
       line,
-      message: "\"{word}\" is both a link and a negation of \"{row.text}\", first listed on line {first.line}",
+      message: "\"{word}\" is both a link and a negation of \"{row.text}\", first listed on line {place.line}",
     }
   }
 
@@ -45,12 +53,8 @@ pub fn Joiner.add(edit self, line: Int, take row: Phrase) {
 
 // Returns one row for each phrase, in the order that they were first listed.
 pub fn Joiner.into_phrases(take self) -> List<Phrase> {
-  Joiner { firsts, pools } = take self
-  var phrases = List<Phrase>()
-  for key, first in take firsts {
-    phrases.push(if pools.get(key) is some(pool) { pool.joined(first.row) } else { first.row })
-  }
-
+  var phrases = take @firsts
+  for index, pool in @pools { phrases[index] = pool.joined(phrases[index]) }
   phrases
 }
 
