@@ -1,6 +1,6 @@
 // Reads the analysts' table, and refuses a row that could never match or is ambiguous.
 import unicode
-import ./joining { Joiner }
+import ./joining { Joiner, has_no_negating_link }
 import ./ranking { Clearing, Phrase }
 import ./search
 import ./sheet { Mistake, Sheet }
@@ -15,16 +15,34 @@ spec fn is_filled(cells: [List<u8>]) -> Bool {
   }
 }
 
-spec fn has_no_negating_link(phrase: Phrase) -> Bool {
-  every link in phrase.cleared_by.value.links { not phrase.negations.has(link) }
+// `rows` has what was read from each of `given` that isn't blank, in order.
+spec fn are_read_from(rows: [Phrase], given: [List<List<u8>>]) -> Bool {
+  filled = given.filter(cells => is_filled(cells))
+  rows.size == filled.size and every at, row in rows { is_read_from(row, filled[at]) }
 }
+
+spec fn is_read_from(row: Phrase, given: [List<u8>]) -> Bool {
+  any line: Int, cells: List<Text> {
+    cells.size == columns.size
+      and cells.map(cell => cell.bytes) == given
+      and (read_row(line, cells) returns parsed and parsed == row)
+  }
+}
+
+// Unlike a plain list, this may be of any size in an `any`.
+spec data Rows { all: List<Phrase> }
 
 pub fn read(file: [u8]) -> List<Phrase> {
   spec given = sheet.rows_in(file, columns)
 
   claim if succeeds { search.is_usable(result) }
 
-  claim if succeeds { result.size <= given.count(cells => is_filled(cells)) }
+  // No row is dropped but a blank one, and no phrase is made up.
+  claim if succeeds {
+    any rows: Rows {
+      are_read_from(rows.all, given) and joining.are_joined(result, rows.all)
+    }
+  }
 
   // In the report, an empty code can only mean that a note has none.
   claim if succeeds {
@@ -33,7 +51,7 @@ pub fn read(file: [u8]) -> List<Phrase> {
 
   // Only links may come before a remark, so this keeps "leak not fixed" from being cleared.
   claim if succeeds {
-    every phrase in result { has_no_negating_link(phrase) }
+    every phrase in result { has_no_negating_link(phrase, phrase) }
   }
 
   var joiner = Joiner()
@@ -42,6 +60,10 @@ pub fn read(file: [u8]) -> List<Phrase> {
     spec done = given.size - input.remaining().size
 
     invariant 0 <= done and input.remaining() == given[done..]
+    invariant are_read_from(joiner.rows, given[..done])
+    invariant every row in joiner.rows {
+      words.split(row.text).size > 0 and not row.code.is_empty()
+    }
 
     // A spreadsheet saves a blank row as a row of empty cells.
     if cells.all(cell => cell.is_blank()) { continue }
@@ -50,6 +72,8 @@ pub fn read(file: [u8]) -> List<Phrase> {
     joiner.add(line, read_row(line, cells))
   }
 
+  spec rows = Rows { all: joiner.rows }
+  prove are_read_from(rows.all, given)
   joiner.into_phrases()
 }
 
@@ -58,7 +82,7 @@ fn read_row(line: Int, cells: [Text]) -> Phrase {
     words.split(result.text).size > 0 and not result.code.is_empty()
   }
 
-  claim if succeeds { has_no_negating_link(result) }
+  claim if succeeds { has_no_negating_link(result, result) }
 
   text = unicode.words(cells[0]).join(" ")
   refuse_signs(line, "phrase", text)

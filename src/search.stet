@@ -21,7 +21,18 @@ fn Entry.new(take phrase: Phrase) -> Entry {
 }
 
 // Two phrases match in just the same places if they have the same key.
-pub fn key_of(phrase: Phrase) -> Text { spell(words.split(phrase.text)).text }
+pub fn key_of(phrase: Phrase) -> Text {
+  claim result == key_for(phrase.text)
+
+  spell(words.split(phrase.text)).text
+}
+
+// The same for claims. It has a value for any text, even one that's too long to spell.
+pub spec fn key_for(text: Text) -> Text {
+  opaque
+  is_spelled = words.split(text) returns _ and spell(words.split(text)) returns _
+  if is_spelled { spell(words.split(text)).text } else { "" }
+}
 
 // Every phrase has at least one word, and no two have the same key.
 pub spec fn is_usable(phrases: [Phrase]) -> Bool {
