@@ -4,7 +4,7 @@ part proofs/cell_order, proofs/exceptions, proofs/remarks
 
 import ./clearing { clears_at }
 import ./negation { is_negated }
-import ./ranking { Clearing, Occurrence, Phrase, beats }
+import ./ranking { Occurrence, Phrase, beats }
 import ./search { Finder, occurs }
 import ./spelling
 import ./verdict { Cancellation, Verdict, is_cancelled, is_explained }

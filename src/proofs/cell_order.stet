@@ -1,24 +1,33 @@
-// The order of a cell's exceptions, remarks or links makes no difference to a note.
+// The order of the table's rows, and of each cell's list, makes no difference to a note.
 part of coding
 
-// The two tables differ only in the order of each row's exceptions, remarks and links, or in
-// repeating some.
-pub spec fn have_same_cells(a: Finder, b: Finder) -> Bool {
-  a.entries.size == b.entries.size and every i in 0..a.entries.size {
-    keeps_cells(a.entries[i].phrase, b.entries[i].phrase)
-      and keeps_cells(b.entries[i].phrase, a.entries[i].phrase)
+// The two tables differ only in the order of their rows and of each row's negations, exceptions,
+// remarks and links, or in repeating some of those within a row.
+pub spec fn have_same_cells(a: Finder, b: Finder) -> Bool { has_twins(a, b) and has_twins(b, a) }
+
+// Each row of `a` is in `b`, with the same things in its cells.
+pub spec fn has_twins(a: Finder, b: Finder) -> Bool {
+  every entry in a.entries {
+    any other in b.entries { are_twins(entry.phrase, other.phrase) }
   }
 }
 
-// The row `after` has all the exceptions, remarks and links of `before`, and is otherwise the same.
+pub spec fn are_twins(a: Phrase, b: Phrase) -> Bool { keeps_cells(a, b) and keeps_cells(b, a) }
+
+// The row `after` has all the negations, exceptions, remarks and links of `before`, and is
+// otherwise the same.
 pub spec fn keeps_cells(before: Phrase, after: Phrase) -> Bool {
-  keeps_exceptions(Phrase { ..before, cleared_by: after.cleared_by }, after)
+  (every negation in before.negations { after.negations.has(negation) })
+    and keeps_exceptions(
+      Phrase { ..before, negations: after.negations, cleared_by: after.cleared_by },
+      after,
+    )
     and keeps_clearing(before, after)
 }
 
 // All that the report may show of an occurrence.
 pub spec fn bare(it: Occurrence) -> Occurrence {
-  phrase = Phrase { ..it.phrase, exceptions: Frozen.of([]), cleared_by: Frozen.of(Clearing {}) }
+  phrase = Phrase { text: it.phrase.text, code: it.phrase.code, rank: it.phrase.rank }
   Occurrence { ..it, phrase }
 }
 
@@ -88,7 +97,7 @@ spec fn twin(a: Finder, b: Finder, note: [Word], it: Occurrence) -> Occurrence {
   claim every at: Int { clears_at(note, result, at) == clears_at(note, it, at) }
   claim is_cancelled(note, result) == is_cancelled(note, it)
 
-  row = a.entries.find_where(entry => entry.phrase == it.phrase) else 0
+  row = b.entries.find_where(entry => are_twins(it.phrase, entry.phrase)) else 0
   moved = Occurrence { ..it, phrase: b.entries[row].phrase }
   is_judged_alike(note, it, moved)
   is_judged_alike(note, moved, it)
@@ -96,7 +105,7 @@ spec fn twin(a: Finder, b: Finder, note: [Word], it: Occurrence) -> Occurrence {
 }
 
 proof fn is_judged_alike(note: [Word], x: Occurrence, y: Occurrence) {
-  require bare(x) == bare(y), keeps_cells(x.phrase, y.phrase), keeps_cells(y.phrase, x.phrase)
+  require bare(x) == bare(y), are_twins(x.phrase, y.phrase)
   claim if is_negated(note, x) { is_negated(note, y) }
   claim every at: Int {
     if clears_at(note, x, at) { clears_at(note, y, at) }
