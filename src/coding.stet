@@ -1,11 +1,12 @@
 // Codes one note from its text. The claims here are the spec's rules in full, from the table's
 // phrases to the code.
-part proofs/cell_order, proofs/exceptions, proofs/remarks
+part proofs/cell_order, proofs/exceptions, proofs/remarks, proofs/repeats
 
 import ./clearing { clears_at }
+import ./joining { are_joined, is_joined, lists }
 import ./negation { is_negated }
 import ./ranking { Occurrence, Phrase, beats }
-import ./search { Finder, occurs }
+import ./search { Finder, key_for, occurs }
 import ./spelling
 import ./verdict { Cancellation, Verdict, is_cancelled, is_explained }
 import ./words { Word }
