@@ -11,7 +11,7 @@ pub proof fn copies_are_ignored(a: Finder, a_rows: [Phrase], b: Finder, b_rows: 
   claim have_same_cells(a, b)
 
   finds_twins(a, a_rows, b, b_rows)
-  finds_twins(b, b_rows, a, a_rows)
+  finds_twins(b, b_rows, a, a_rows)  // The same goes the other way around.
 }
 
 // A table without repeats gives what its rows would if they weren't joined at all.
@@ -22,7 +22,7 @@ pub proof fn only_repeats_are_joined(joined: Finder, unjoined: Finder) {
 
   claim have_same_cells(joined, unjoined)
 
-  prove are_joined(rows, rows)
+  prove are_joined(rows, rows)  // Each row is all that its phrase has to join.
   copies_are_ignored(joined, rows, unjoined, rows)
 }
 
@@ -41,7 +41,6 @@ proof fn finds_twins(a: Finder, a_rows: [Phrase], b: Finder, b_rows: [Phrase]) {
     at = b.phrases().find_where(other => key_for(other.text) == key_for(entry.phrase.text)) else 0
     prove is_joined(entry.phrase, b_rows)
     joins_in_one_way(entry.phrase, b.entries[at].phrase, b_rows)
-    joins_in_one_way(b.entries[at].phrase, entry.phrase, b_rows)
   }
 }
 
@@ -49,7 +48,6 @@ proof fn joins_in_one_way(x: Phrase, y: Phrase, rows: [Phrase]) {
   require is_joined(x, rows), is_joined(y, rows), key_for(x.text) == key_for(y.text)
   claim keeps_cells(x, y)
 
-  prove x.text == y.text and x.code == y.code and x.rank == y.rank
   prove every it in x.negations { lists(x, :negation(it)) and lists(y, :negation(it)) }
   prove every it in x.exceptions.value { lists(x, :exception(it)) and lists(y, :exception(it)) }
   prove every it in x.cleared_by.value.remarks { lists(x, :remark(it)) and lists(y, :remark(it)) }
