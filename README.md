@@ -115,9 +115,16 @@ clauses:
   no other such phrase has a higher rank, or the same rank and an earlier start.
 - The standing phrases and the cancelled ones are each in order: by rank, then start, then length.
 - Tables with the same phrases in any order give a note the same code, and the same two lists. So
-  do tables that differ only in the order of a cell's exceptions, remarks or links.
-- The table has one phrase for each row that isn't blank. Each has a word and a code, and none is
-  there twice.
+  do tables that differ only in the order of a cell's negations, exceptions, remarks or links.
+- The table has the phrase of each row that isn't blank, once, and no other. Each has a word and a
+  code. It has the code and rank of each of its rows, the spelling that sorts first, all of their
+  negations, exceptions, remarks and links, and no others. Elsewhere in this list, a row means all
+  the rows of one phrase.
+- Once its cells are read, a row is refused for repeating a phrase exactly when an earlier row of
+  that phrase has another code or rank, or a link of either is a negation of the other.
+- Pasting in copies of rows, or moving the rows of a repeated phrase, changes no note's code or
+  lists, given that the same cells are read in the same way on any line. A table without repeats
+  gives what its rows would without any joining.
 - Read back as CSV, the report has its header and then one row for each note, in the file's order.
   A row has that note's id and code, and is made from nothing but that note and the table.
 - A run that succeeds prints that whole report. One that refuses a file, or can't read it, prints no
@@ -132,15 +139,16 @@ that it makes on every run.
 - Splitting text into words and clauses, numbering the clauses in turn, and ignoring case. Of this,
   it's only proved that no word is empty or has a space or a `|`.
 - Turning a table row's cells into its phrase, code, rank, negations, exceptions, remarks and
-  links.
-- Which files are accepted and which are refused, and the messages and line numbers.
+  links, and which ways of typing a phrase count as the same one.
+- Otherwise, which files are accepted and which are refused, and the messages and line numbers.
 - Writing the two lists, and where each phrase was cleared, into the report's last three columns.
 - Opening and reading the files that the command line names, noticing lost output, and the other
   exit codes.
 
 Whole reports are compared with a separate model of the spec, on generated notes and shuffled
 tables, with and without exceptions, remarks and links. Those include "but", words such as can't and
-1.5, and phrases that run over a clause's end.
+1.5, and phrases that run over a clause's end. Some have each phrase's lists dealt out among several
+rows, which spell it differently, with copies pasted in.
 
 Both files and the report are held in memory. Half a million notes against 20,000 phrases take
 1.5 to 7 seconds and 100 to 200 MB, more as the phrases vary and the notes have more of them. At
@@ -153,3 +161,6 @@ exceptions among its phrases, which takes 4 seconds for a single clause with 20,
 Remarks and links also add little if a row has a few, even in one huge clause. They too are tried
 one by one, so if each of those notes needs them, 2,000 remarks on one row add about 10 seconds, and
 2,000 links about 4.
+
+A repeated row costs only the time to read it, and what it lists is tried once however many rows
+list it. Pasting a row 20,000 times adds about a tenth of a second, however many notes there are.
