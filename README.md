@@ -97,8 +97,10 @@ the finer points.
   quote, over any lines, so two stray quotes can make one note of several.
 
 ## What's proved and what's tested
-**Proved,** for any table and notes that are accepted, once their text is split into words and
-clauses:
+The proofs start from text that has been split into words and clauses, and from table rows whose
+cells have been read. Both of those steps are only tested.
+
+**Proved of each note,** where a row means all the rows of one phrase, joined:
 - Every phrase is found wherever a note has its words, divided into clauses in the same way, and
   nowhere else. Each place is counted once, overlapping or not, as either standing or cancelled.
 - A phrase is cancelled exactly when a negation cancels it, by steps 2 and 3 above, or a remark
@@ -114,17 +116,21 @@ clauses:
 - A note gets a code exactly when some phrase isn't cancelled. It's the code of such a phrase, and
   no other such phrase has a higher rank, or the same rank and an earlier start.
 - The standing phrases and the cancelled ones are each in order: by rank, then start, then length.
-- Tables with the same phrases in any order give a note the same code, and the same two lists. So
-  do tables that differ only in the order of a cell's negations, exceptions, remarks or links.
-- The table has the phrase of each row that isn't blank, once, and no other. Each has a word and a
-  code. It has the code and rank of each of its rows, the spelling that sorts first, all of their
-  negations, exceptions, remarks and links, and no others. Elsewhere in this list, a row means all
-  the rows of one phrase.
-- Once its cells are read, a row is refused for repeating a phrase exactly when an earlier row of
-  that phrase has another code or rank, or a link of either is a negation of the other.
-- Pasting in copies of rows, or moving the rows of a repeated phrase, changes no note's code or
-  lists, given that the same cells are read in the same way on any line. A table without repeats
-  gives what its rows would without any joining.
+- Tables with the same phrases in any order give a note the same code, and the same standing and
+  cancelled phrases. So do tables that differ only in the order of a cell's negations, exceptions,
+  remarks or links.
+
+**Proved of joining rows:**
+- Each row that isn't blank has its phrase in the table, with that row's code and rank. No phrase is
+  there twice or made up, and each has a word and a code.
+- A phrase has all the negations, exceptions, remarks and links of its rows, and no others. It has
+  the spelling that sorts first.
+- A repeat is refused exactly when an earlier row of that phrase has another code or rank, or a link
+  of either row is a negation of the other.
+- Pasting in copies of rows, or moving rows, changes no note's code, nor its standing and cancelled
+  phrases. If the table has no repeats, joining changes none of those either.
+
+**Proved of the report:**
 - Read back as CSV, the report has its header and then one row for each note, in the file's order.
   A row has that note's id and code, and is made from nothing but that note and the table.
 - A run that succeeds prints that whole report. One that refuses a file, or can't read it, prints no
@@ -139,9 +145,10 @@ that it makes on every run.
 - Splitting text into words and clauses, numbering the clauses in turn, and ignoring case. Of this,
   it's only proved that no word is empty or has a space or a `|`.
 - Turning a table row's cells into its phrase, code, rank, negations, exceptions, remarks and
-  links, and which ways of typing a phrase count as the same one.
-- Otherwise, which files are accepted and which are refused, and the messages and line numbers.
-- Writing the two lists, and where each phrase was cleared, into the report's last three columns.
+  links, and doing so in the same way on any line.
+- Which ways of typing a phrase count as the same one.
+- Which files are accepted, apart from the rule for repeats, and the messages and line numbers.
+- Writing the report's last three columns: `decided_by`, `overruled` and `cancelled`.
 - Opening and reading the files that the command line names, noticing lost output, and the other
   exit codes.
 
