@@ -60,3 +60,74 @@ no warning. The notes were run with the example table, unless another is given.
 - Size. Pasting a row 20,000 times added no time that could be measured. Half a million notes took
   7 s against 20,000 varied phrases, and 12 s against one phrase with 2,000 negations, a cost that
   README.md doesn't give. A note of over a million words took under a second.
+
+## 2027-01-07, at 1f38fe7
+A second review of the same code, where the first didn't look. Two small bugs, both in reading the
+table. The first review's bug and questions are still open.
+
+### Bug: a code that's only an invisible character is accepted, and goes to billing
+A cell that's pasted from a web page may look empty, but hold a zero-width space (U+200B):
+
+    printf 'phrase,code,rank,negations\nleak,\342\200\213,100,no\ndog,DOG,40,no\n' > t.csv
+    printf 'id,note\n1,"dog, leak"\n' | tmp/main t.csv
+
+- **The right answer** is the refusal `line 2: the code is empty`, which a plain or no-break space
+  gets. The program takes the same character for blank in a cell of exceptions, and in a blank row.
+- **The program** exits with 0, and gives the note the code U+200B, which overrules `DOG`. To a
+  person it looks like no code, and to a program it's an unknown one.
+
+`HAZ` with that character after it also goes to billing as it is, and looks just like `HAZ`.
+
+### Bug: a row of empty cells above the table's header gets the day refused
+That's how a spreadsheet saves a table whose first row is blank:
+
+    printf ',,,\nphrase,code,rank,negations\nleak,HAZ,100,no\n' > t.csv
+    printf 'id,note\n1,leak\n' | tmp/main t.csv
+
+- **The right answer** is `1,HAZ,leak [HAZ rank 100 word 1],,`, since NOTES.md says that the table's
+  rows of empty cells are skipped, as empty lines are. An empty line is skipped there, and so is this
+  row below the header.
+- **The program** exits with 1, and says `line 1: the header has no column "phrase"`.
+
+Below the header, such a row is refused too if it has more or fewer cells than the header.
+
+### For the owner to decide
+Each was seen, and gives a doubtful answer with no warning. The numbers go on from the first
+review's, and the notes were run with the example table, unless another is given.
+
+11. **Should a list in a phrase's cell be refused?** Exceptions and remarks are listed with
+    semicolons, so an analyst may write the phrase `leak; leaking`. It's accepted, and matches
+    neither "leak" nor "leaking". The same goes for the two words on two lines of the cell. And
+    exceptions that are listed with slashes, as `no access / no key`, count as one long wording, so
+    "no access due to leak" has its leak cancelled.
+12. **Should the example table's `est` row have exceptions too?** "no key est" and "no answer est"
+    get no code, so billing gets no estimate. The rows for leak, dog and gate list those wordings.
+13. **Should every comma between digits join them?** "no dog at 12,2nd meter leak" and "no dog at
+    9:30,2nd meter leak" get no code. With a space after the comma, the first gets the leak's.
+14. **Is ".5" a number?** Its point ends a clause, so "no .5 gal leak" gets the leak's code, while
+    "no 0.5 gal leak" doesn't. The phrase `5 psi` matches ".5 psi".
+15. **Should a hyphen that touches only one word end a clause?** `no 2"-line leak` and "no water- or
+    gas-leak" get the leak's code.
+16. **Should other bullets and commas end a clause?** "no dog • leak" has a leak, but with `●`, `▪`,
+    `·` or the Arabic `،` it gets no code. A circled number joins the word that it touches, so
+    "①no dog ②leak" gets the dog's code and loses the leak.
+17. **Should a cell under an empty heading be refused?** If the notes' header is `id,note,` with a
+    comma at its end, the unquoted line `1,no dog, leak` is accepted and its leak is dropped. Without
+    that comma, the line is refused.
+18. **Are there notes in Turkish?** The phrases `sızıntı` and `kilitli` aren't found in their
+    capitals, "SIZINTI" and "KİLİTLİ", though README.md says that case doesn't matter.
+
+### What was tried
+- Each of 15,155 letters that have a case or can be decomposed, in a phrase, a negation, an
+  exception, a remark and a link, against its other forms in 126,372 notes. Only the Turkish ı and
+  three letters of ancient Greek failed to match. A negation with Ŀ is refused, so it and two such
+  letters were left out.
+- All 23 cases that came with the spec and the tickets, past ones included. They still pass.
+- About 150 notes and tables written by hand, with lists, numbers, markup and stray cells, and 100,000
+  random ids with quotes and line breaks, which all came back unchanged.
+- Wrong command lines, a terminal, pipes that don't block, a limit on the output's size, signals
+  while reading and writing, and each file overwritten during a run. No partial report exited with 0.
+- Size. A notes file of 4.4 GB took 5 s, and 14 million notes with a report of 2.6 GB took 48 s. Fifty
+  districts' versions of 20,000 rows, with half a million notes, took 7 s. A million different
+  phrases took 14 s and 3.3 GB. One note with 20,000 leaks took 1.5 GB if that row had 2,000
+  negations. Huge words, piled-up accents and 16,384 columns each took under a second.
