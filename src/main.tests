@@ -176,6 +176,23 @@ test "a repeat with another code or rank is a mistake, and so is a sign in its r
   })
 }
 
+fn run_with(table_file: Str, notes: Str) -> CommandResult {
+  write_file("t.csv", table_file)
+  run_command("t.csv", input: notes)
+}
+
+test "a list in a phrase's cell is a mistake" with scenarios {
+  with_tool(() => {
+    for cell in ["leak; leaking", "leak；leaking"] {
+      table_file = "phrase,code,rank,negations\ndog,DOG,40,no\n{cell},HAZ,100,no\n"
+      expect run_with(table_file, "id,note\n1,leak\n2,leaking\n") == refusal(
+        1,
+        "t.csv, line 3: the phrase \"{cell}\" has a semicolon between words (give each phrase its own row)",
+      )
+    }
+  })
+}
+
 test "a file that can't be read, or a wrong command line, exits with 2" with scenarios {
   with_tool(() => {
     expect run_command("x notes") == refusal(2, "\"x\": no such file or folder")
