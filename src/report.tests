@@ -437,3 +437,35 @@ test "an exception from one row of a phrase stops a remark from another" {
 
     """
 }
+
+// What an analyst may type between the semicolons of a cell.
+table Piece | text: Str    | has_words: Bool {
+  word      | "leak"       | true
+  spaced    | " gas leak " | true
+  clauses   | "gate, shut" | true
+  wide      | "ｄｏｇ"     | true
+  number    | "12"         | true
+  empty     | ""           | false
+  space     | " \n"        | false
+  marks     | "?!"         | false
+  sign      | "™"          | false
+  invisible | "\u{200b}"   | false
+}
+
+test "each wording in a phrase's cell gets the code, unless the table is refused" (
+  first: Piece,
+  others: List<(Bool, Piece)>,
+) {
+  var cell = copy first.text
+  for (is_wide, piece) in others { cell.add("{if is_wide { "；" } else { ";" }}{piece.text}") }
+
+  wordings = ([first] + others.map(other => other.1)).filter(piece => piece.has_words)
+  rows = phrase_table.read("phrase,code,rank,negations\n\"{cell}\",HAZ,1,\n") catch e {
+    expect e.line == 2 and wordings.size != 1
+    return
+  }
+
+  for wording in wordings {
+    expect coding.judge(Finder(rows), wording.text).code() == "HAZ"
+  }
+}
