@@ -69,6 +69,8 @@ Rows that have the same phrase, code and rank count as one row, here and below.
   plain signs. Other symbols, such as ≈ and ⩽, only separate words.
 - A phrase matches across the end of a clause only if it has one in the same place, as "locked but
   readable" does. Only a negation in its first clause can cancel it.
+- Only `;` and `；` make a phrase a list, and only with a word somewhere on each side. So `leak;` and
+  `; leak` are the phrase "leak". Other forms, such as the small ﹔, just end a clause.
 - In the table, a line break inside a phrase is only spacing, and doesn't end a clause. Inside an
   exception or a remark it's a mistake.
 - An exception or a remark may begin with "but", or have a mark such as a full stop before its first

@@ -41,6 +41,8 @@ Both are UTF-8 CSV with a header. Columns may be in any order, and other columns
   leads to a remark from another, and a link that's a negation in any of them is a mistake. So is a
   repeat with another code or rank: `HAZ` isn't `haz`, though `090` is `90`. If the rows spell the
   phrase differently, the report shows the spelling that sorts first, such as "Leak" before "leak".
+- **A row has one phrase,** so a semicolon, plain or wide, between two of its words is a mistake.
+  Give `leak` and `leaking` a row each.
 - **Signs aren't matched,** so a phrase, an exception or a remark that has any of `< > = ≤ ≥ ≠` is a
   mistake. Notes may have them, and there they only separate words.
 - **The notes** have `id` and `note`. If the file is left out or is `-`, they're read from standard
@@ -82,6 +84,8 @@ A code is only a label, so a skip code beats an estimate code only if its rank s
 the finer points.
 
 ## Limits
+- A list that's made with commas, slashes or lines is still one phrase, so `leak, leaking` finds
+  neither word alone.
 - "And", "or" and a slash don't end a clause, so "no dog / leak" has its leak cancelled. Every full
   stop outside a number does end one, so "no vis. leak" has a leak.
 - "No" before a number is a negation unless an exception covers it, so "meter no 12 leak" has its

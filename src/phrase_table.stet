@@ -86,6 +86,7 @@ fn read_row(line: Int, cells: [Text]) -> Phrase {
 
   text = unicode.words(cells[0]).join(" ")
   refuse_signs(line, "phrase", text)
+  refuse_list(line, text)
   if words.split(text).is_empty() { fail Mistake { line, message: "the phrase has no words" } }
 
   // In the report, an empty code means that a note has none.
@@ -103,6 +104,17 @@ fn read_row(line: Int, cells: [Text]) -> Phrase {
   links = unicode.words(cells[6]).map(typed => read_link(line, typed, negations))
   cleared_by = Frozen.of(Clearing { remarks, links })
   Phrase { text, code, rank, negations, exceptions, cleared_by }
+}
+
+// Exceptions are listed with semicolons, but the phrase "leak; leaking" would match neither word.
+fn refuse_list(line: Int, phrase: Str) {
+  pieces = unicode.split_where(phrase, c => c is ';' | '；')
+  if pieces.size > 1 and pieces.count(piece => not words.split(piece).is_empty()) > 1 {
+    fail Mistake {
+      line,
+      message: "the phrase \"{phrase}\" has a semicolon between words (give each phrase its own row)",
+    }
+  }
 }
 
 // Anything but a single word, such as "no|not", would never be found in a note.

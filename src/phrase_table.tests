@@ -91,7 +91,7 @@ test "a comparison is refused wherever a phrase or an exception has it" {
   }
 }
 
-test "of all symbols and punctuation marks, just the comparisons get a phrase refused" {
+test "of all symbols and punctuation marks, just comparisons and semicolons get a phrase refused" {
   ranges = unicode.property_ranges(each("Symbol", "Punctuation"))
     else panic("Unicode has these properties")
   var misjudged = ""
@@ -100,7 +100,7 @@ test "of all symbols and punctuation marks, just the comparisons get a phrase re
       sign = Char(code)
       var is_refused = false
       _ = read_row(2, ["psi {sign}10", "LOW", "1", "", "", "", ""]) catch _ { is_refused = true }
-      if is_refused != comparisons.char_list().has(sign) { misjudged.push_char(sign) }
+      if is_refused != "{comparisons};；".char_list().has(sign) { misjudged.push_char(sign) }
     }
   }
 
