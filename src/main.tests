@@ -193,6 +193,26 @@ test "a list in a phrase's cell is a mistake" with scenarios {
   })
 }
 
+test "spaces around a heading, and invisible characters in it, don't count" with scenarios {
+  with_tool(() => {
+    table_file =
+      "phrase\u{a0},code,rank,negations,exceptions\u{a0},\u{feff}cleared_by,li\u{200b}nks\n"
+        + "leak,HAZ,100,no,no access,fixed,was\n"
+    notes = "1,no access due to leak\n2,leak was fixed\n"
+    expected = CommandResult {
+      stdout: """
+        id,code,decided_by,overruled,cancelled
+        1,HAZ,leak [HAZ rank 100 word 5],,
+        2,,,,leak [HAZ rank 100 word 1 cleared at word 3]
+
+        """,
+    }
+
+    expect run_with(table_file.replace("phrase\u{a0}", "phrase"), "id,note\n{notes}") == expected
+    expect run_with(table_file, "id\u{200b},\u{a0}note\n{notes}") == expected
+  })
+}
+
 test "a file that can't be read, or a wrong command line, exits with 2" with scenarios {
   with_tool(() => {
     expect run_command("x notes") == refusal(2, "\"x\": no such file or folder")
