@@ -1,5 +1,6 @@
 // Reads the named columns of a CSV file that has a header.
 import csv
+import ./visible
 
 // What's wrong with an input file, and on which line, counted from 1.
 pub data Mistake { line: Int, message: Text }
@@ -29,7 +30,7 @@ spec fn is_blank_line(row: [List<u8>]) -> Bool {
 }
 
 spec fn headings_of(rows: [List<List<u8>>]) -> List<List<u8>> {
-  (rows.first() else []).map(heading => heading.trim().lower_ascii())
+  (rows.first() else []).map(heading => visible.seen_in(heading).lower_ascii())
 }
 
 spec fn body_of(rows: [List<List<u8>>]) -> List<List<List<u8>>> {
