@@ -21,7 +21,10 @@ remark cleared is listed as `leak [SKIP-HAZARD rank 100 word 1 cleared at word 4
 the earliest such remark starts. If a negation cancels it too, that part is left out.
 
 ## The files
-Both are UTF-8 CSV with a header. Columns may be in any order, and other columns are ignored.
+Both are UTF-8 CSV with a header. Columns may be in any order, and other columns are ignored. A
+heading's case doesn't count, nor do spaces of any kind around it, or invisible characters anywhere
+in it. Those are the ones that a note ignores, such as U+200B, U+FEFF and the soft hyphen. Two
+headings that name the same column are a mistake.
 
 - **The table** has `phrase`, `code`, `rank` and `negations`. A rank is a whole number, and the
   largest is the highest. Negations are single words with spaces between them, such as

@@ -116,8 +116,10 @@ fn read_headings(edit reader: csv.Reader) -> List<Text> {
   claim if succeeds { table_of(reader.remaining()) == body_of(rows) }
 
   if not read_row(edit reader) { return [] }
-  reader.row.map(heading => heading.trim().lower_ascii())
+  reader.row.map(heading => name_of(heading))
 }
+
+fn name_of(heading: Str) -> Text { visible.trim(heading).lower_ascii() }
 
 // Like `reader.next`, which skips empty lines, but this also skips those that have only spaces.
 fn read_row(edit reader: csv.Reader) -> Bool {

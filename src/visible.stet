@@ -10,3 +10,20 @@ pub spec fn seen_in(cell: [u8]) -> List<u8> {
   last = shown.find_last_where(c => not is_blank_char(c)) else return []
   unicode.utf8_of_chars(shown[first..last + 1])
 }
+
+// Returns the cell without the spaces around it, and without any invisible character.
+pub fn trim(cell: Str) -> Text {
+  claim result.bytes == seen_in(cell)
+
+  shown = cell.char_list().filter(c => not unicode.is_default_ignorable(c))
+  spec codes = utf8_chars(cell).filter(c => not is_invisible(c))
+  prove shown.map(c => Int(u32(c))) == codes
+  prove every i, c in shown { c.is_space() == is_blank_char(codes[i]) }
+  first = shown.find_where(c => not c.is_space()) else return ""
+  last = shown.find_last_where(c => not c.is_space()) else panic("the first is also a last")
+  prove codes.find_where(c => not is_blank_char(c)) == first
+  prove codes.find_last_where(c => not is_blank_char(c)) == last
+  trimmed = Text.from_chars(shown[first..last + 1])
+  proof unicode.utf8_round_trips_text(trimmed)
+  trimmed
+}
