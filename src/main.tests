@@ -213,6 +213,43 @@ test "spaces around a heading, and invisible characters in it, don't count" with
   })
 }
 
+test "a heading that's nearly right is a mistake, even beside the right one" with scenarios {
+  with_tool(() => {
+    heading = "phrase,code,rank,negations"
+    expect run_with(
+      "{heading},exception\nleak,HAZ,100,no,no access\n",
+      "id,note\n1,no access due to leak\n",
+    ) == refusal(1, "t.csv, line 1: the heading \"exception\" should be \"exceptions\"")
+    expect run_with(
+      "{heading},cleared_by,Cleared By\nleak,HAZ,100,no,fixed,repaired\n",
+      "id,note\n1,leak repaired\n",
+    ) == refusal(1, "t.csv, line 1: the heading \"Cleared By\" should be \"cleared_by\"")
+    expect run_with("\n{heading},Link\n", "id,note\n")
+      == refusal(1, "t.csv, line 2: the heading \"Link\" should be \"links\"")
+  })
+}
+
+test "other headings are ignored, and so are near ones among the notes" with scenarios {
+  with_tool(() => {
+    table_file = """
+      phrase,code,rank,negations,comment,linked to
+      leak;,HAZ,100,no,a; b,x
+      "gate, locked",LOCK,70,no,,
+      """
+
+    notes = "id,note,link\n1,leak,x\n2,gate; locked,\n3,gate locked,\n"
+    expect run_with(table_file, notes) == CommandResult {
+      stdout: """
+        id,code,decided_by,overruled,cancelled
+        1,HAZ,leak; [HAZ rank 100 word 1],,
+        2,LOCK,"gate, locked [LOCK rank 70 word 1]",,
+        3,,,,
+
+        """,
+    }
+  })
+}
+
 test "a file that can't be read, or a wrong command line, exits with 2" with scenarios {
   with_tool(() => {
     expect run_command("x notes") == refusal(2, "\"x\": no such file or folder")
