@@ -243,3 +243,51 @@ test "a repeated phrase has the spelling that sorts first, whichever row has it"
 test "a phrase with a clause end inside it doesn't repeat one without" {
   expect read_rows("gate locked,A,1,\n\"gate, locked\",A,1,").size == 2
 }
+
+// What may be typed before, between or after the letters of a heading.
+table Filler | text: Str {
+  space      | " "
+  no_break   | "\u{a0}"
+  line_break | "\n"
+  hyphen     | "-"
+  typeset    | "\u{2010}"
+  unbroken   | "\u{2011}"
+  wide       | "－"
+  underscore | "_"
+  invisible  | "\u{200b}"
+}
+
+test "however an optional heading is spaced or ended, its column is read or the table refused" (
+  fillers: List<(u8, Filler)>,
+  capitals: List<u8>,
+) {
+  (column, stem) = each(
+    ("exceptions", "exception"),
+    ("exceptions", "exceptions"),
+    ("cleared_by", "clearedby"),
+    ("cleared_by", "cleared_by"),
+    ("links", "link"),
+    ("links", "links"),
+  )
+  var letters = "{stem}{each("", "s")}".char_list().map(c => "{c}")
+  for at in capitals {
+    letters[at % letters.size] = letters[at % letters.size].upper_ascii()
+  }
+
+  for (at, filler) in fillers { letters.insert(at % (letters.size + 1), filler.text) }
+
+  typed = letters.join("")
+  rows = read("phrase,code,rank,negations,\"{typed}\"\nleak,HAZ,1,no,was\n") catch e {
+    expect e == Mistake { line: 1, message: "the heading \"{typed}\" should be \"{column}\"" }
+    return
+  }
+
+  expect rows == read("phrase,code,rank,negations,{column}\nleak,HAZ,1,no,was\n")
+}
+
+test "a heading that differs in any other way is ignored" {
+  heading =
+    each("", "s", "-", "linksss", "slinks", "lnks", "link(s)", "links 2", "cleared", "codes")
+  expect read("phrase,code,rank,negations,{heading}\nleak,HAZ,1,no,was\n")
+    == read_rows("leak,HAZ,1,no")
+}

@@ -27,6 +27,7 @@ table ExtraHeading | text: Str {
   comment          | "comment"
   empty            | ""
   repeated         | "Links"
+  near             | "Cleared By"
 }
 
 // Every column of the table changes the report on these notes.
