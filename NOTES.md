@@ -89,6 +89,9 @@ Rows that have the same phrase, code and rank count as one row, here and below.
   at valve" gets the leak's code.
 - Every standing phrase but the deciding one is reported as overruled, even if it has the same code.
   Each list in the report is in order of precedence.
+- A heading with one s too many, such as `linkss`, is nearly right too. The hyphens and underscores
+  of such a heading may be wide, or a hyphen typeset, but a dash isn't a hyphen. A missing or
+  repeated column is reported ahead of it.
 - Ids are copied unchanged, even if they're empty or repeated. The report is written for programs,
   so a cell that begins with = isn't escaped for a spreadsheet.
 - Lines that are empty or have only spaces are skipped in both files, and so are the table's rows of

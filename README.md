@@ -39,6 +39,9 @@ headings that name the same column are a mistake.
 - **It may have one column of `links`,** the words that may come between the phrase and a remark,
   such as `was at the valve`. They're written as negations are, and a link that's also one of its
   row's negations is a mistake. Links with no remarks do nothing.
+- **A heading that's nearly right is a mistake,** even beside the right one. That's one in the table
+  that differs from `exceptions`, `cleared_by` or `links` only in spaces, hyphens, underscores or a
+  final s, such as `exception`, `Link` or `Cleared By`.
 - **A phrase may be listed again,** anywhere in the table, with the same code and rank. Its rows then
   count as one, which has all of their negations, exceptions, remarks and links. So a link from one
   leads to a remark from another, and a link that's a negation in any of them is a mistake. So is a
@@ -89,6 +92,8 @@ the finer points.
 ## Limits
 - A list that's made with commas, slashes or lines is still one phrase, so `leak, leaking` finds
   neither word alone.
+- Other misspellings of a heading aren't caught. A column headed `exeptions` is ignored, so "no
+  access due to leak" has its leak cancelled.
 - "And", "or" and a slash don't end a clause, so "no dog / leak" has its leak cancelled. Every full
   stop outside a number does end one, so "no vis. leak" has a leak.
 - "No" before a number is a negation unless an exception covers it, so "meter no 12 leak" has its

@@ -51,7 +51,8 @@ pub spec fn Sheet.remaining(self) -> List<List<List<u8>>> {
 }
 
 // Headings may be in any order and case, and other columns are ignored. The file may leave out
-// those of the `columns` that are `optional`, and their cells are then empty.
+// those of the `columns` that are `optional`, and their cells are then empty. So that a slip can't
+// pass for that, a heading that's nearly one of theirs is a mistake.
 pub fn Sheet.new(file: [u8], columns: [Text], optional: [Text] = []) -> Sheet {
   claim if succeeds { result.remaining() == rows_in(file, columns) }
 
@@ -75,6 +76,12 @@ pub fn Sheet.new(file: [u8], columns: [Text], optional: [Text] = []) -> Sheet {
     }
 
     positions.push(position)
+  }
+
+  for typed in reader.row {
+    if optional.first_where(column => is_near_miss(name_of(typed), column)) is some(meant) {
+      fail Mistake { line: reader.line, message: "the heading \"{typed}\" should be \"{meant}\"" }
+    }
   }
 
   Sheet { reader, width: headings.size, positions }
@@ -120,6 +127,22 @@ fn read_headings(edit reader: csv.Reader) -> List<Text> {
 }
 
 fn name_of(heading: Str) -> Text { visible.trim(heading).lower_ascii() }
+
+// Returns whether the two differ, but only in spaces, hyphens, underscores or a final s.
+fn is_near_miss(name: Str, column: Str) -> Bool {
+  (typed, wanted) = (run_together(name), run_together(column))
+  name != column and (typed == wanted or typed == "{wanted}s" or "{typed}s" == wanted)
+}
+
+fn run_together(name: Str) -> Text {
+  Text.from_chars(name.char_list().filter(c => not c.is_space() and not is_connector(c)))
+}
+
+table is_connector(c: Char) -> Bool {
+  '-' or '\u{2010}' or '\u{2011}' or '﹣' or '－' => true
+  '_' or '＿' => true
+  else        => false
+}
 
 // Like `reader.next`, which skips empty lines, but this also skips those that have only spaces.
 fn read_row(edit reader: csv.Reader) -> Bool {
