@@ -250,6 +250,27 @@ test "other headings are ignored, and so are near ones among the notes" with sce
   })
 }
 
+test "invisible characters don't count in a code or a rank, but stay in an id" with scenarios {
+  with_tool(() => {
+    heading = "phrase,code,rank,negations"
+    expect run_with(
+      "{heading}\nleak,\u{200b},100,no\ndog,DOG,40,no\n",
+      "id,note\n1,\"dog, leak\"\n",
+    ) == refusal(1, "t.csv, line 2: the code is empty")
+
+    rows = "leak,HAZ\u{200b},100,no\nleak,HAZ,100\u{200b},not\ndog,\u{200b} D\u{200b}OG,40,no\n"
+    notes = "id,note\n1\u{200b},\"dog, leak\"\n2,not a leak\n"
+    expect run_with("{heading}\n{rows}", notes) == CommandResult {
+      stdout: """
+        id,code,decided_by,overruled,cancelled
+        1\u{200b},HAZ,leak [HAZ rank 100 word 2],dog [DOG rank 40 word 1],
+        2,,,,leak [HAZ rank 100 word 3]
+
+        """,
+    }
+  })
+}
+
 test "a file that can't be read, or a wrong command line, exits with 2" with scenarios {
   with_tool(() => {
     expect run_command("x notes") == refusal(2, "\"x\": no such file or folder")
