@@ -4,15 +4,14 @@ import ./joining { Joiner, has_no_negating_link }
 import ./ranking { Clearing, Phrase }
 import ./search
 import ./sheet { Mistake, Sheet }
+import ./visible
 import ./words { Word }
 
 const optional_columns: List<Text> = ["exceptions", "cleared_by", "links"]
 const columns: List<Text> = ["phrase", "code", "rank", "negations"] + optional_columns
 
 spec fn is_filled(cells: [List<u8>]) -> Bool {
-  not every cell in cells {
-    every c in utf8_chars(cell) { is_blank_char(c) }
-  }
+  not every cell in cells { visible.shows_nothing(cell) }
 }
 
 // `rows` has what was read from each of `given` that isn't blank, in order.
@@ -49,6 +48,11 @@ pub fn read(file: [u8]) -> List<Phrase> {
     every phrase in result { not phrase.code.is_empty() }
   }
 
+  // Billing gets no code that only looks like one it knows, or looks like none.
+  claim if succeeds {
+    every phrase in result { visible.has_no_invisible(phrase.code) }
+  }
+
   // Only links may come before a remark, so this keeps "leak not fixed" from being cleared.
   claim if succeeds {
     every phrase in result { has_no_negating_link(phrase, phrase) }
@@ -83,6 +87,12 @@ fn read_row(line: Int, cells: [Text]) -> Phrase {
   }
 
   claim if succeeds { has_no_negating_link(result, result) }
+
+  // The code and the rank are what the analyst sees in their cells.
+  claim if succeeds {
+    result.code.bytes == visible.seen_in(cells[1])
+      and parsed_int(visible.seen_in(cells[2])) == result.rank
+  }
 
   text = unicode.words(cells[0]).join(" ")
   refuse_signs(line, "phrase", text)

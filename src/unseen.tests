@@ -101,3 +101,12 @@ test "spaces around a heading, and invisible characters in it, change nothing" (
 
   expect day.coded() == day_with(row, extra).coded()
 }
+
+test "invisible characters in a code or a rank change nothing" (row: ExtraRow, seed: u64) {
+  var rng = random.new(seed), day = day_with(row, :comment)
+  for edit cells in day.table_rows {
+    for at in 1..=2 { cells[at] = with_invisible(edit rng, cells[at]) }
+  }
+
+  expect day.coded() == day_with(row, :comment).coded()
+}

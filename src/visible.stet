@@ -3,6 +3,14 @@ import unicode
 
 spec fn is_invisible(c: Int) -> Bool { unicode.is_default_ignorable_spec(c) }
 
+pub spec fn has_no_invisible(text: [u8]) -> Bool {
+  every c in utf8_chars(text) { not is_invisible(c) }
+}
+
+pub spec fn shows_nothing(cell: [u8]) -> Bool {
+  every c in utf8_chars(cell) { is_blank_char(c) or is_invisible(c) }
+}
+
 // The cell's visible characters, from the first that isn't a space to the last.
 pub spec fn seen_in(cell: [u8]) -> List<u8> {
   shown = utf8_chars(cell).filter(c => not is_invisible(c))
