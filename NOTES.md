@@ -34,6 +34,8 @@ Rows that have the same phrase, code and rank count as one row, here and below.
    row's phrase stands.
 9. Pasting in an exact copy of a row never changes the report.
 10. No negation, exception, remark or link of a repeated row is lost.
+11. An invisible character in a heading, a code or a rank never changes the report, or whether the
+    files are accepted.
 
 ## Other rules that a user would notice
 - Only the marks that README.md lists, a line break and the word "but" end a clause. So "no dog or
@@ -92,7 +94,9 @@ Rows that have the same phrase, code and rank count as one row, here and below.
 - A heading with one s too many, such as `linkss`, is nearly right too. The hyphens and underscores
   of such a heading may be wide, or a hyphen typeset, but a dash isn't a hyphen. A missing or
   repeated column is reported ahead of it.
-- Ids are copied unchanged, even if they're empty or repeated. The report is written for programs,
-  so a cell that begins with = isn't escaped for a spreadsheet.
+- Ids are copied unchanged, even if they're empty, repeated or have invisible characters. The report
+  is written for programs, so a cell that begins with = isn't escaped for a spreadsheet.
+- A heading, a code or a rank is what's inside its cell. So a space or an invisible character outside
+  a cell's quotes is still malformed CSV, apart from a byte-order mark that begins the file.
 - Lines that are empty or have only spaces are skipped in both files, and so are the table's rows of
   empty cells. A table with no rows gives no note a code.

@@ -28,7 +28,8 @@ headings that name the same column are a mistake.
 
 - **The table** has `phrase`, `code`, `rank` and `negations`. A rank is a whole number, and the
   largest is the highest. Negations are single words with spaces between them, such as
-  `no not w/o`, or nothing.
+  `no not w/o`, or nothing. Invisible characters don't count anywhere in a code or a rank, and a code
+  that has nothing else is a mistake.
 - **The table may also have** one column of `exceptions`: wordings that aren't about that row's
   phrase, with semicolons between them, such as `no access; no key; no one home`. Blank pieces are
   skipped. An exception needs a word, and can't have a clause end inside it, such as a comma, a line

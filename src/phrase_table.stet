@@ -66,11 +66,13 @@ pub fn read(file: [u8]) -> List<Phrase> {
     invariant 0 <= done and input.remaining() == given[done..]
     invariant are_read_from(joiner.rows, given[..done])
     invariant every row in joiner.rows {
-      words.split(row.text).size > 0 and not row.code.is_empty()
+      words.split(row.text).size > 0
+        and not row.code.is_empty()
+        and visible.has_no_invisible(row.code)
     }
 
     // A spreadsheet saves a blank row as a row of empty cells.
-    if cells.all(cell => cell.is_blank()) { continue }
+    if cells.all(cell => visible.is_blank(cell)) { continue }
 
     line = input.line()
     joiner.add(line, read_row(line, cells))
@@ -83,7 +85,9 @@ pub fn read(file: [u8]) -> List<Phrase> {
 
 fn read_row(line: Int, cells: [Text]) -> Phrase {
   claim if succeeds {
-    words.split(result.text).size > 0 and not result.code.is_empty()
+    words.split(result.text).size > 0
+      and not result.code.is_empty()
+      and visible.has_no_invisible(result.code)
   }
 
   claim if succeeds { has_no_negating_link(result, result) }
@@ -100,10 +104,10 @@ fn read_row(line: Int, cells: [Text]) -> Phrase {
   if words.split(text).is_empty() { fail Mistake { line, message: "the phrase has no words" } }
 
   // In the report, an empty code means that a note has none.
-  code = unicode.trim(cells[1])
+  code = visible.trim(cells[1])
   if code.is_empty() { fail Mistake { line, message: "the code is empty" } }
 
-  rank = unicode.trim(cells[2]).to_int() else fail Mistake {
+  rank = visible.trim(cells[2]).to_int() else fail Mistake {
     line,
     message: "the rank \"{cells[2]}\" isn't a whole number that fits in 64 bits",
   }

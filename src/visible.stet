@@ -19,9 +19,16 @@ pub spec fn seen_in(cell: [u8]) -> List<u8> {
   unicode.utf8_of_chars(shown[first..last + 1])
 }
 
+// Unlike `Str.is_blank`, this knows all of the invisible characters, such as the soft hyphen.
+pub fn is_blank(cell: Str) -> Bool {
+  claim result == shows_nothing(cell)
+
+  cell.char_list().all(c => c.is_space() or unicode.is_default_ignorable(c))
+}
+
 // Returns the cell without the spaces around it, and without any invisible character.
 pub fn trim(cell: Str) -> Text {
-  claim result.bytes == seen_in(cell)
+  claim result.bytes == seen_in(cell) and has_no_invisible(result)
 
   shown = cell.char_list().filter(c => not unicode.is_default_ignorable(c))
   spec codes = utf8_chars(cell).filter(c => not is_invisible(c))
