@@ -271,6 +271,31 @@ test "invisible characters don't count in a code or a rank, but stay in an id" w
   })
 }
 
+test "a row of blank cells is skipped in the table, and above the notes' header" with scenarios {
+  with_tool(() => {
+    table_file = ",,,\n , \nphrase,code,rank,negations\n,,\nleak,HAZ,100,no\n,,,,,,\n"
+    expect run_with(table_file, ",\nid,note\n1,leak\n,\n2,no leak\n") == CommandResult {
+      stdout: """
+        id,code,decided_by,overruled,cancelled
+        1,HAZ,leak [HAZ rank 100 word 1],,
+        ,,,,
+        2,,,,leak [HAZ rank 100 word 2]
+
+        """,
+    }
+  })
+}
+
+test "a skipped row counts in line numbers" with scenarios {
+  with_tool(() => {
+    table_file = ",,,\nphrase,code,rank,negations\ndog,DOG,40,no\nleak; leaking,HAZ,100,no\n"
+    expect run_with(table_file, "id,note\n1,leak\n2,leaking\n") == refusal(
+      1,
+      "t.csv, line 4: the phrase \"leak; leaking\" has a semicolon between words (give each phrase its own row)",
+    )
+  })
+}
+
 test "a file that can't be read, or a wrong command line, exits with 2" with scenarios {
   with_tool(() => {
     expect run_command("x notes") == refusal(2, "\"x\": no such file or folder")
