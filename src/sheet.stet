@@ -19,7 +19,14 @@ pub spec fn rows_in(file: [u8], columns: [Text]) -> List<List<List<u8>>> {
   picked(body_of(rows), columns.map(column => headings_of(rows).find(column.bytes)))
 }
 
-spec fn table_in(file: [u8]) -> List<List<List<u8>>> { table_of(csv.without_bom(file, true)) }
+spec fn table_in(file: [u8]) -> List<List<List<u8>>> {
+  from_header(table_of(csv.without_bom(file, true)))
+}
+
+// The header is the first row in which anything shows.
+spec fn from_header(rows: [List<List<u8>>]) -> List<List<List<u8>>> {
+  if rows.first() is some(row) and (every cell in row { visible.shows_nothing(cell) }) { from_header(rows[1..]) } else { rows }
+}
 
 spec fn table_of(text: [u8]) -> List<List<List<u8>>> {
   csv.table_of(text, ',').filter(row => not is_blank_line(row))

@@ -78,10 +78,10 @@ fn draw_spaces(edit rng: random.Rng) -> Text {
   spaces
 }
 
-fn padded(edit rng: random.Rng, heading: Str) -> Text {
+fn padded(edit rng: random.Rng, cell: Str) -> Text {
   before = draw_spaces(edit rng)
   after = draw_spaces(edit rng)
-  with_invisible(edit rng, "{before}{heading}{after}")
+  with_invisible(edit rng, "{before}{cell}{after}")
 }
 
 test "some of the plain days are accepted, and the others are refused" {
@@ -109,4 +109,29 @@ test "invisible characters in a code or a rank change nothing" (row: ExtraRow, s
   }
 
   expect day.coded() == day_with(row, :comment).coded()
+}
+
+fn draw_blank_row(edit rng: random.Rng) -> List<Text> {
+  var cells = List<Text>()
+  for _ in 0..=rng.below(10) {
+    cells.push(if rng.below(2) == 0 { "" } else { padded(edit rng, "") })
+  }
+
+  cells
+}
+
+test "rows of blank cells, anywhere in the table or above the notes' header, change nothing" (
+  row: ExtraRow,
+  extra: ExtraHeading,
+  seed: u64,
+) {
+  var rng = random.new(seed), day = day_with(row, extra)
+  for _ in 0..rng.below(5) {
+    blank = draw_blank_row(edit rng)
+    day.table_rows.insert(rng.below(day.table_rows.size + 1), blank)
+  }
+
+  for _ in 0..rng.below(3) { day.notes.insert(0, draw_blank_row(edit rng)) }
+
+  expect day.coded() == day_with(row, extra).coded()
 }
