@@ -36,6 +36,7 @@ Rows that have the same phrase, code and rank count as one row, here and below.
 10. No negation, exception, remark or link of a repeated row is lost.
 11. An invisible character in a heading, a code or a rank never changes the report, or whether the
     files are accepted.
+12. Adding a row of blank cells anywhere in the table never changes the report.
 
 ## Other rules that a user would notice
 - Only the marks that README.md lists, a line break and the word "but" end a clause. So "no dog or
@@ -98,5 +99,7 @@ Rows that have the same phrase, code and rank count as one row, here and below.
   is written for programs, so a cell that begins with = isn't escaped for a spreadsheet.
 - A heading, a code or a rank is what's inside its cell. So a space or an invisible character outside
   a cell's quotes is still malformed CSV, apart from a byte-order mark that begins the file.
-- Lines that are empty or have only spaces are skipped in both files, and so are the table's rows of
-  empty cells. A table with no rows gives no note a code.
+- Lines that are empty or have only spaces are skipped in both files. A table with no rows gives no
+  note a code.
+- A cell is blank if it has only spaces and invisible characters. A table's row that has text only in
+  ignored columns is skipped too, but it must be below the header, and have as many cells.

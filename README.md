@@ -50,6 +50,9 @@ headings that name the same column are a mistake.
   phrase differently, the report shows the spelling that sorts first, such as "Leak" before "leak".
 - **A row has one phrase,** so a semicolon, plain or wide, between two of its words is a mistake.
   Give `leak` and `leaking` a row each.
+- **A row of blank cells is skipped** anywhere in the table, and above the notes' header, however
+  many cells it has. It still counts in line numbers. Below the notes' header, `,` is a note and gets
+  its row.
 - **Signs aren't matched,** so a phrase, an exception or a remark that has any of `< > = ≤ ≥ ≠` is a
   mistake. Notes may have them, and there they only separate words.
 - **The notes** have `id` and `note`. If the file is left out or is `-`, they're read from standard

@@ -10,13 +10,9 @@ import ./words { Word }
 const optional_columns: List<Text> = ["exceptions", "cleared_by", "links"]
 const columns: List<Text> = ["phrase", "code", "rank", "negations"] + optional_columns
 
-spec fn is_filled(cells: [List<u8>]) -> Bool {
-  not every cell in cells { visible.shows_nothing(cell) }
-}
-
 // `rows` has what was read from each of `given` that isn't blank, in order.
 spec fn are_read_from(rows: [Phrase], given: [List<List<u8>>]) -> Bool {
-  filled = given.filter(cells => is_filled(cells))
+  filled = given.filter(cells => not visible.shows_nothing(cells))
   rows.size == filled.size and every at, row in rows { is_read_from(row, filled[at]) }
 }
 
@@ -59,7 +55,7 @@ pub fn read(file: [u8]) -> List<Phrase> {
   }
 
   var joiner = Joiner()
-  var input = Sheet(file, columns, optional: optional_columns)
+  var input = Sheet(file, columns, optional: optional_columns, allows_ragged_blanks: true)
   while input.next() is some(cells) {
     spec done = given.size - input.remaining().size
 
@@ -72,7 +68,7 @@ pub fn read(file: [u8]) -> List<Phrase> {
     }
 
     // A spreadsheet saves a blank row as a row of empty cells.
-    if cells.all(cell => visible.is_blank(cell)) { continue }
+    if visible.are_blank(cells) { continue }
 
     line = input.line()
     joiner.add(line, read_row(line, cells))

@@ -291,3 +291,12 @@ test "a heading that differs in any other way is ignored" {
   expect read("phrase,code,rank,negations,{heading}\nleak,HAZ,1,no,was\n")
     == read_rows("leak,HAZ,1,no")
 }
+
+test "only a row whose cells are all blank may have another width than the header" {
+  expect read_rows(each(",", ",,,,,,", "\u{ad}", " ,\u{200e}")).is_empty()
+  expect read_rows(each("leak,HAZ,1", ",,,,x", "x")) fails Mistake { line: 2, .. }
+}
+
+test "a table that has only blank rows has no header" {
+  expect read(",,,\n , \n") fails Mistake { message: "the header has no column \"phrase\"", .. }
+}

@@ -7,7 +7,12 @@ pub data Mistake { line: Int, message: Text }
 
 // Each row must have `width` cells, and `positions` says which of them are in the wanted columns.
 // It has none for a column that the file leaves out.
-pub type Sheet { reader: csv.Reader, width: Size, positions: List<Int?> }
+pub type Sheet {
+  reader: csv.Reader,
+  width: Size,
+  positions: List<Int?>,
+  allows_ragged_blanks: Bool,
+}
   claim @reader.separator_byte() == ',' and not @reader.is_exact()
   claim every position in @positions {
     if position is some(at) { 0 <= at < @width }
@@ -25,7 +30,11 @@ spec fn table_in(file: [u8]) -> List<List<List<u8>>> {
 
 // The header is the first row in which anything shows.
 spec fn from_header(rows: [List<List<u8>>]) -> List<List<List<u8>>> {
-  if rows.first() is some(row) and (every cell in row { visible.shows_nothing(cell) }) { from_header(rows[1..]) } else { rows }
+  if rows.first() is some(row) and visible.shows_nothing(row) {
+    from_header(rows[1..])
+  } else {
+    rows
+  }
 }
 
 spec fn table_of(text: [u8]) -> List<List<List<u8>>> {
@@ -60,7 +69,15 @@ pub spec fn Sheet.remaining(self) -> List<List<List<u8>>> {
 // Headings may be in any order and case, and other columns are ignored. The file may leave out
 // those of the `columns` that are `optional`, and their cells are then empty. So that a slip can't
 // pass for that, a heading that's nearly one of theirs is a mistake.
-pub fn Sheet.new(file: [u8], columns: [Text], optional: [Text] = []) -> Sheet {
+//
+// Rows of blank cells are skipped above the header. Below it they're returned like any other, and
+// `allows_ragged_blanks` lets them have any number of cells.
+pub fn Sheet.new(
+  file: [u8],
+  columns: [Text],
+  optional: [Text] = [],
+  allows_ragged_blanks: Bool = false,
+) -> Sheet {
   claim if succeeds { result.remaining() == rows_in(file, columns) }
 
   // csv.named_reader would refuse a repeated heading, even of a column that's ignored.
@@ -91,7 +108,7 @@ pub fn Sheet.new(file: [u8], columns: [Text], optional: [Text] = []) -> Sheet {
     }
   }
 
-  Sheet { reader, width: headings.size, positions }
+  Sheet { reader, width: headings.size, positions, allows_ragged_blanks }
 }
 
 // Returns the next row's cells, in the order of the columns that were asked for.
@@ -103,11 +120,15 @@ pub fn Sheet.next(edit self) -> List<Text>? {
   claim if succeeds and result is none { (old self).remaining().is_empty() }
 
   if not read_row(edit @reader) { return none }
-  if @reader.row.size != @width {
+  if @reader.row.size != @width and not (@allows_ragged_blanks and visible.are_blank(@reader.row)) {
     fail malformed(csv.ParseError { line: @reader.line, kind: :wrong_cell_count })
   }
 
-  @positions.map(position => if position is some(at) { copy @reader.row[at] } else { "" })
+  @positions.map(position => if position is some(at) and at < @reader.row.size {
+    copy @reader.row[at]
+  } else {
+    ""
+  })
 }
 
 // The line on which the latest row starts.
@@ -123,14 +144,18 @@ fn as_text(file: [u8]) -> Str {
 
 fn read_headings(edit reader: csv.Reader) -> List<Text> {
   proved require reader.separator_byte() == ',' and not reader.is_exact()
-  spec rows = table_of((old reader).remaining())
+  spec rows = from_header(table_of((old reader).remaining()))
 
   claim reader.separator_byte() == ',' and not reader.is_exact()
   claim if succeeds { result.map(heading => heading.bytes) == headings_of(rows) }
   claim if succeeds { table_of(reader.remaining()) == body_of(rows) }
 
-  if not read_row(edit reader) { return [] }
-  reader.row.map(heading => name_of(heading))
+  loop {
+    invariant from_header(table_of(reader.remaining())) == rows
+
+    if not read_row(edit reader) { return [] }
+    if not visible.are_blank(reader.row) { return reader.row.map(heading => name_of(heading)) }
+  }
 }
 
 fn name_of(heading: Str) -> Text { visible.trim(heading).lower_ascii() }

@@ -117,3 +117,8 @@ test "bytes that aren't UTF-8 are a mistake on their line" {
     message: "the text isn't UTF-8",
   }
 }
+
+test "below the header, a row of blank cells is returned, and must have the header's width" {
+  expect rows_of(" ,,\n\u{ad}\nid,note\n , \n") == ["4:  / "]
+  expect rows_of("id,note\n{each(",,", "\u{ad}")}\n") fails Mistake { line: 2, .. }
+}

@@ -7,8 +7,10 @@ pub spec fn has_no_invisible(text: [u8]) -> Bool {
   every c in utf8_chars(text) { not is_invisible(c) }
 }
 
-pub spec fn shows_nothing(cell: [u8]) -> Bool {
-  every c in utf8_chars(cell) { is_blank_char(c) or is_invisible(c) }
+pub spec fn shows_nothing(cells: [List<u8>]) -> Bool {
+  every cell in cells {
+    every c in utf8_chars(cell) { is_blank_char(c) or is_invisible(c) }
+  }
 }
 
 // The cell's visible characters, from the first that isn't a space to the last.
@@ -20,10 +22,10 @@ pub spec fn seen_in(cell: [u8]) -> List<u8> {
 }
 
 // Unlike `Str.is_blank`, this knows all of the invisible characters, such as the soft hyphen.
-pub fn is_blank(cell: Str) -> Bool {
-  claim result == shows_nothing(cell)
+pub fn are_blank(cells: [Text]) -> Bool {
+  claim result == shows_nothing(cells.map(cell => cell.bytes))
 
-  cell.char_list().all(c => c.is_space() or unicode.is_default_ignorable(c))
+  cells.all(cell => cell.char_list().all(c => c.is_space() or unicode.is_default_ignorable(c)))
 }
 
 // Returns the cell without the spaces around it, and without any invisible character.
