@@ -25,12 +25,28 @@ pub spec fn seen_in(cell: [u8]) -> List<u8> {
 pub fn are_blank(cells: [Text]) -> Bool {
   claim result == shows_nothing(cells.map(cell => cell.bytes))
 
-  cells.all(cell => cell.char_list().all(c => c.is_space() or unicode.is_default_ignorable(c)))
+  cells.all(cell => is_blank(cell))
+}
+
+fn is_blank(cell: Str) -> Bool {
+  claim result == every c in utf8_chars(cell) { is_blank_char(c) or is_invisible(c) }
+
+  prove cell.char_list() == cell.chars.remaining()
+  cell.chars.all(c => c.is_space() or unicode.is_default_ignorable(c))
 }
 
 // Returns the cell without the spaces around it, and without any invisible character.
 pub fn trim(cell: Str) -> Text {
   claim result.bytes == seen_in(cell) and has_no_invisible(result)
+
+  // Nearly every cell takes this path, without which a large table loads a fifth slower.
+  if cell.chars.all(c => c is '!'..='~') {
+    prove cell.char_list() == cell.chars.remaining()
+    prove every c in utf8_chars(cell) { '!' <= c <= '~' }
+    proof unicode.utf8_round_trips_text(cell)
+    prove utf8_chars(cell).filter(c => not is_invisible(c)) == utf8_chars(cell)
+    return cell
+  }
 
   shown = cell.char_list().filter(c => not unicode.is_default_ignorable(c))
   spec codes = utf8_chars(cell).filter(c => not is_invisible(c))
