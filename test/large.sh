@@ -1,6 +1,6 @@
 #!/bin/sh
 # Runs the built program, $PROGRAM, on a large day and on one huge clause: with a plain table, with
-# exceptions, with remarks too, and with repeated rows.
+# exceptions, with remarks too, with repeated rows, and with what can't be seen.
 set -eu
 
 awk 'BEGIN {
@@ -84,6 +84,14 @@ test "$(tail -n 1 out | cut -d, -f5 | tr ';' '\n' | grep -c 'cleared at')" = 250
 awk '{ print } NR == 2 { row = $0 } NR > 2 { print row }' clearing > pasted
 "$PROGRAM" clearing fixed > out
 "$PROGRAM" pasted fixed | cmp - out
+
+# Nor does a zero-width space in every heading, code and rank, with a blank row before every row.
+awk -F, -v OFS=, -v unseen="$(printf '\342\200\213')" '{
+  for (i = 1; i <= NF; i++) if (NR == 1 || i == 2 || i == 3) $i = $i unseen
+  print ",,"
+  print
+}' clearing > untidy
+"$PROGRAM" untidy fixed | cmp - out
 
 # Each of 200,000 rows adds something to all four of one phrase's lists, and none of it is lost.
 awk 'BEGIN {
