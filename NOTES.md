@@ -1,12 +1,9 @@
 # Notes
 
 ## Open questions about the spec
-Two cases of a repeated phrase aren't settled by the ticket, so the rules below decide them:
-- Should a table be accepted if one row has a word as a link, and another row for the same phrase
-  has it as a negation? It's refused, since joining them would break rule 1, and dropping either
-  would break rule 10.
-- If the rows spell the phrase differently, as "leak" and "Leak", which should the report show? The
-  earlier row's would break rule 4, so it shows the one that sorts first.
+- Should a phrase also be refused for the rarer forms of a semicolon, such as the small ﹔ or the Greek
+  question mark? The ticket names only the plain and the wide one, and says that other tables keep
+  their reports, so these are accepted and only end a clause.
 
 ## Rules that must always hold
 Rows that have the same phrase, code and rank count as one row, here and below.
@@ -73,7 +70,7 @@ Rows that have the same phrase, code and rank count as one row, here and below.
 - A phrase matches across the end of a clause only if it has one in the same place, as "locked but
   readable" does. Only a negation in its first clause can cancel it.
 - Only `;` and `；` make a phrase a list, and only with a word somewhere on each side. So `leak;` and
-  `; leak` are the phrase "leak". Other forms, such as the small ﹔, just end a clause.
+  `; leak` both match "leak".
 - In the table, a line break inside a phrase is only spacing, and doesn't end a clause. Inside an
   exception or a remark it's a mistake.
 - An exception or a remark may begin with "but", or have a mark such as a full stop before its first

@@ -94,23 +94,54 @@ A code is only a label, so a skip code beats an estimate code only if its rank s
 the finer points.
 
 ## Limits
+Each of these can lose a code, or give a wrong one, with no warning. The notes are coded with the
+example table, unless the row is given.
+
+**In the table:**
 - A list that's made with commas, slashes or lines is still one phrase, so `leak, leaking` finds
-  neither word alone.
+  neither word alone. Likewise, `no access / no key` is one long exception.
 - Other misspellings of a heading aren't caught. A column headed `exeptions` is ignored, so "no
   access due to leak" has its leak cancelled.
-- "And", "or" and a slash don't end a clause, so "no dog / leak" has its leak cancelled. Every full
-  stop outside a number does end one, so "no vis. leak" has a leak.
-- "No" before a number is a negation unless an exception covers it, so "meter no 12 leak" has its
-  leak cancelled.
 - Each word of the negations cell is a negation by itself. So "no sign of" is three, and cancels
   the leak in "smell of leak".
-- A remark clears whatever doubt comes after it, so "leak fixed?" and "leak fixed but still
-  dripping" are cleared.
+- Joined rows may clear a phrase that neither would alone. If one row of leak has the remark `fixed`
+  and another the links `to be`, "leak to be fixed" is cleared.
+- Signs that aren't refused only separate words, so `psi ≦10` matches "psi ≧10", and `-5` matches
+  "read 5".
+
+**Negations and remarks:**
+- A negation may be about something else, and only the wordings that a row lists as exceptions are
+  safe. "Could not read due to gas leak", "no entry gas leak" and "not a friendly dog" get no code.
+  Nor do "no key est" and "no answer est", since the `est` row has no exceptions.
+- "No" before a number is a negation unless an exception covers it, so "meter no 12 leak" has its
+  leak cancelled.
+- A remark may be about something else. "Leak, meter fixed" and "leak, meter not found" are cleared,
+  since "meter" is a link, and so is "dog inside yard".
+- A remark clears whatever doubt comes after it, so "leak fixed?", "leak fixed but still dripping"
+  and "dog was tied up now loose" are cleared.
 - A remark `no` can clear "leak at meter no. 12", unless an exception such as `meter no` covers it.
-- A remark may be about something else. The example table clears "leak, meter fixed", since "meter"
-  is a link.
-- The notes must be well-formed CSV, or the whole day is refused. A quoted note runs to its closing
-  quote, over any lines, so two stray quotes can make one note of several.
+
+**Words and clauses:**
+- "And", "or" and a slash don't end a clause, so "no dog / leak" has its leak cancelled. Nor do
+  bullets and commas that aren't listed above, such as `●`, `▪`, `·` and the Arabic `،`.
+- A comma between digits doesn't end one either, so "no dog at 12,2nd meter leak" gets no code.
+- Every full stop outside a number does end one, so "no vis. leak" has a leak. So does "no .5 gal
+  leak", since ".5" is a full stop and a 5, which the phrase `0.5 gal` doesn't match.
+- A hyphen that touches only one word ends a clause. So "no water- or gas-leak" has a leak, and
+  "gate -locked" gets no code.
+- A circled number joins the word that it touches, so "①no dog ②leak" gets the dog's code.
+- Words need a space or a mark between them, and a zero-width space isn't one. So in a script without
+  spaces, the phrase `狗` isn't found in "有狗。".
+- The Turkish ı and İ don't match their other case, so the phrase `sızıntı` isn't found in "SIZINTI".
+
+**In the notes' file:**
+- The notes must be well-formed CSV, or the whole day is refused. But a quoted note runs to its
+  closing quote, over any lines, so two stray quotes can make one note of several. The others then
+  get no rows.
+- A second header is read as a note. If two files are run together, and the second has its columns
+  the other way around, its notes are taken for ids and get no codes.
+- A column with an empty heading is ignored. So if the header is `id,note,` with a comma at its end,
+  the unquoted line `1,no dog, leak` is accepted, and its leak is dropped.
 
 ## What's proved and what's tested
 The proofs start from text that has been split into words and clauses, and from table rows whose

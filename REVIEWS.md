@@ -1,4 +1,7 @@
 # Reviews
+The three bugs below are fixed, and the owner has settled all 18 questions. A heading that's nearly
+right (4) and a semicolon between a phrase's words (11) are now refused. The rest stay as they were,
+and README.md gives them as limits.
 
 ## 2027-01-07, at fa9b4f4
 One small bug, in reading the table's header. None was found in matching, ranking or joining rows.

@@ -83,9 +83,37 @@ test "the example table clears a leak that's fixed and a dog that's shut in" wit
 
 test "the example table clears the doubtful notes that README.md lists" with scenarios {
   with_tool(() => {
-    for note in ["leak fixed?", "leak fixed but still dripping", "leak, meter fixed"] {
+    for note in [
+      "leak fixed?",
+      "leak fixed but still dripping",
+      "dog was tied up now loose",
+      "leak, meter fixed",
+      "leak, meter not found",
+      "dog inside yard",
+    ] {
       expect example_code(note) == ""
     }
+  })
+}
+
+test "the example table codes the other notes in README.md's limits as it says" with scenarios {
+  with_tool(() => {
+    for note in [
+      "Could not read due to gas leak",
+      "no entry gas leak",
+      "not a friendly dog",
+      "no key est",
+      "no answer est",
+      "no dog ● leak",
+      "no dog at 12,2nd meter leak",
+      "gate -locked",
+    ] {
+      expect example_code(note) == ""
+    }
+
+    expect example_code("no .5 gal leak") == "SKIP-HAZARD"
+    expect example_code("no water- or gas-leak") == "SKIP-HAZARD"
+    expect example_code("①no dog ②leak") == "SKIP-DOG"
   })
 }
 
