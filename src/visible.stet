@@ -43,7 +43,6 @@ pub fn trim(cell: Str) -> Text {
   if cell.chars.all(c => c is '!'..='~') {
     prove cell.char_list() == cell.chars.remaining()
     prove every c in utf8_chars(cell) { '!' <= c <= '~' }
-    proof unicode.utf8_round_trips_text(cell)
     prove utf8_chars(cell).filter(c => not is_invisible(c)) == utf8_chars(cell)
     return cell
   }
