@@ -1,9 +1,9 @@
 # Notes
 
 ## Open questions about the spec
-- Should a phrase also be refused for the rarer forms of a semicolon, such as the small ﹔ or the Greek
-  question mark? The ticket names only the plain and the wide one, and says that other tables keep
-  their reports, so these are accepted and only end a clause.
+- Should a phrase also be refused for the rarer forms of a semicolon, such as the small ﹔ or the
+  Greek question mark? The ticket names only the plain and the wide one, and says that other tables
+  keep their reports, so these are accepted and only end a clause.
 
 ## Rules that must always hold
 Rows that have the same phrase, code and rank count as one row, here and below.
@@ -94,9 +94,9 @@ Rows that have the same phrase, code and rank count as one row, here and below.
   repeated column is reported ahead of it.
 - Ids are copied unchanged, even if they're empty, repeated or have invisible characters. The report
   is written for programs, so a cell that begins with = isn't escaped for a spreadsheet.
-- A heading, a code or a rank is what's inside its cell. So a space or an invisible character outside
-  a cell's quotes is still malformed CSV, apart from a byte-order mark that begins the file.
+- A heading, a code or a rank is what's inside its cell. So a space or an invisible character
+  outside a cell's quotes is still malformed CSV, apart from a byte-order mark that begins the file.
 - Lines that are empty or have only spaces are skipped in both files. A table with no rows gives no
   note a code.
-- A cell is blank if it has only spaces and invisible characters. A table's row that has text only in
-  ignored columns is skipped too, but it must be below the header, and have as many cells.
+- A cell is blank if it has only spaces and invisible characters. A table's row that has text only
+  in ignored columns is skipped too, but it must be below the header, and have as many cells.

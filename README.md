@@ -27,9 +27,9 @@ in it. Those are the ones that a note ignores, such as U+200B, U+FEFF and the so
 headings that name the same column are a mistake.
 
 - **The table** has `phrase`, `code`, `rank` and `negations`. A rank is a whole number, and the
-  largest is the highest. Negations are single words with spaces between them, such as
-  `no not w/o`, or nothing. Invisible characters don't count anywhere in a code or a rank, and a code
-  that has nothing else is a mistake.
+  largest is the highest. Negations are single words with spaces between them, such as `no not w/o`,
+  or nothing. Invisible characters don't count anywhere in a code or a rank, and a code that has
+  nothing else is a mistake.
 - **The table may also have** one column of `exceptions`: wordings that aren't about that row's
   phrase, with semicolons between them, such as `no access; no key; no one home`. Blank pieces are
   skipped. An exception needs a word, and can't have a clause end inside it, such as a comma, a line
@@ -43,16 +43,17 @@ headings that name the same column are a mistake.
 - **A heading that's nearly right is a mistake,** even beside the right one. That's one in the table
   that differs from `exceptions`, `cleared_by` or `links` only in spaces, hyphens, underscores or a
   final s, such as `exception`, `Link` or `Cleared By`.
-- **A phrase may be listed again,** anywhere in the table, with the same code and rank. Its rows then
-  count as one, which has all of their negations, exceptions, remarks and links. So a link from one
-  leads to a remark from another, and a link that's a negation in any of them is a mistake. So is a
-  repeat with another code or rank: `HAZ` isn't `haz`, though `090` is `90`. If the rows spell the
-  phrase differently, the report shows the spelling that sorts first, such as "Leak" before "leak".
+- **A phrase may be listed again,** anywhere in the table, with the same code and rank. Its rows
+  then count as one, which has all of their negations, exceptions, remarks and links. So a link from
+  one leads to a remark from another, and a link that's a negation in any of them is a mistake. So
+  is a repeat with another code or rank: `HAZ` isn't `haz`, though `090` is `90`. If the rows spell
+  the phrase differently, the report shows the spelling that sorts first, such as "Leak" before
+  "leak".
 - **A row has one phrase,** so a semicolon, plain or wide, between two of its words is a mistake.
   Give `leak` and `leaking` a row each.
 - **A row of blank cells is skipped** anywhere in the table, and above the notes' header, however
-  many cells it has. It still counts in line numbers. Below the notes' header, `,` is a note and gets
-  its row.
+  many cells it has. It still counts in line numbers. Below the notes' header, `,` is a note and
+  gets its row.
 - **Signs aren't matched,** so a phrase, an exception or a remark that has any of `< > = ≤ ≥ ≠` is a
   mistake. Notes may have them, and there they only separate words.
 - **The notes** have `id` and `note`. If the file is left out or is `-`, they're read from standard
@@ -130,9 +131,10 @@ example table, unless the row is given.
 - A hyphen that touches only one word ends a clause. So "no water- or gas-leak" has a leak, and
   "gate -locked" gets no code.
 - A circled number joins the word that it touches, so "①no dog ②leak" gets the dog's code.
-- Words need a space or a mark between them, and a zero-width space isn't one. So in a script without
-  spaces, the phrase `狗` isn't found in "有狗。".
-- The Turkish ı and İ don't match their other case, so the phrase `sızıntı` isn't found in "SIZINTI".
+- Words need a space or a mark between them, and a zero-width space isn't one. So in a script
+  without spaces, the phrase `狗` isn't found in "有狗。".
+- The Turkish ı and İ don't match their other case, so the phrase `sızıntı` isn't found in
+  "SIZINTI".
 
 **In the notes' file:**
 - The notes must be well-formed CSV, or the whole day is refused. But a quoted note runs to its
@@ -144,8 +146,14 @@ example table, unless the row is given.
   the unquoted line `1,no dog, leak` is accepted, and its leak is dropped.
 
 ## What's proved and what's tested
-The proofs start from text that has been split into words and clauses, and from table rows whose
-cells have been read. Both of those steps are only tested.
+The proofs about notes start from text that has been split into words and clauses, and from table
+rows whose phrases and lists have been read. Both of those steps are only tested.
+
+**Proved of files that are accepted:**
+- The header is the first row that isn't blank. Each column is read from under its heading, whatever
+  case that has, spaces around it or invisible characters in it.
+- A row's code and rank are what its cells have, without the spaces around them or any invisible
+  character. No code in the table is empty or has an invisible character.
 
 **Proved of each note,** where a row means all the rows of one phrase, joined:
 - Every phrase is found wherever a note has its words, divided into clauses in the same way, and
@@ -191,10 +199,14 @@ that it makes on every run.
 **Only tested:**
 - Splitting text into words and clauses, numbering the clauses in turn, and ignoring case. Of this,
   it's only proved that no word is empty or has a space or a `|`.
-- Turning a table row's cells into its phrase, code, rank, negations, exceptions, remarks and
-  links, and doing so in the same way on any line.
+- Turning a table row's cells into its phrase, negations, exceptions, remarks and links, and doing
+  so in the same way on any line.
 - Which ways of typing a phrase count as the same one.
-- Which files are accepted, apart from the rule for repeats, and the messages and line numbers.
+- Which files are accepted, apart from the rule for repeats, and the messages and line numbers. That
+  includes refusing a list in a phrase or a heading that's nearly right.
+- That invisible characters in a heading, a code or a rank, and blank rows in the table, never
+  change the report or get the files refused, and that those characters are just the ones a note
+  ignores.
 - Writing the report's last three columns: `decided_by`, `overruled` and `cancelled`.
 - Opening and reading the files that the command line names, noticing lost output, and the other
   exit codes.

@@ -44,7 +44,7 @@ pub fn read(file: [u8]) -> List<Phrase> {
     every phrase in result { not phrase.code.is_empty() }
   }
 
-  // Billing gets no code that only looks like one it knows, or looks like none.
+  // Billing wouldn't know a code that has an invisible character.
   claim if succeeds {
     every phrase in result { visible.has_no_invisible(phrase.code) }
   }

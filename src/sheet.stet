@@ -5,8 +5,9 @@ import ./visible
 // What's wrong with an input file, and on which line, counted from 1.
 pub data Mistake { line: Int, message: Text }
 
-// Each row must have `width` cells, and `positions` says which of them are in the wanted columns.
-// It has none for a column that the file leaves out.
+// Each row must have `width` cells, unless it's blank and `allows_ragged_blanks` is set.
+// `positions` says which cells are in the wanted columns, and has none for a column that the file
+// leaves out.
 pub type Sheet {
   reader: csv.Reader,
   width: Size,
