@@ -1,10 +1,5 @@
 # Notes
 
-## Open questions about the spec
-- Should a phrase also be refused for the rarer forms of a semicolon, such as the small ﹔ or the
-  Greek question mark? The ticket names only the plain and the wide one, and says that other tables
-  keep their reports, so these are accepted and only end a clause.
-
 ## Rules that must always hold
 Rows that have the same phrase, code and rank count as one row, here and below.
 

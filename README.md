@@ -100,7 +100,8 @@ example table, unless the row is given.
 
 **In the table:**
 - A list that's made with commas, slashes or lines is still one phrase, so `leak, leaking` finds
-  neither word alone. Likewise, `no access / no key` is one long exception.
+  neither word alone. So is one that's made with the small semicolon `﹔` or the Greek question mark
+  (U+037E), which only end a clause. Likewise, `no access / no key` is one long exception.
 - Other misspellings of a heading aren't caught. A column headed `exeptions` is ignored, so "no
   access due to leak" has its leak cancelled.
 - Each word of the negations cell is a negation by itself. So "no sign of" is three, and cancels
