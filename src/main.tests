@@ -15,6 +15,8 @@ const example_report = """
 
   """
 
+const header = "phrase,code,rank,negations"
+
 fn with_tool(scene: fn()) {
   scenarios.run(
     main,
@@ -24,8 +26,20 @@ fn with_tool(scene: fn()) {
   )
 }
 
+fn run_with(table_file: Str, notes: Str = example_notes) -> CommandResult {
+  write_file("t.csv", table_file)
+  run_command("t.csv", input: notes)
+}
+
 fn refusal(exit_code: u8, message: Str) -> CommandResult {
   CommandResult { exit_code, stderr: "notecode: {message}\n" }
+}
+
+// ## The example table
+
+// Returns the code that the example table gives a note.
+fn example_code(note: Str) -> Text {
+  run_with(example_table, "id,note\n1,\"{note}\"\n").stdout.lines()[1].split(',').list()[1]
 }
 
 test "the spec's examples, from a file or standard input" with scenarios {
@@ -37,10 +51,10 @@ test "the spec's examples, from a file or standard input" with scenarios {
   })
 }
 
-test "the example table keeps a hazard that follows the no of another remark" with scenarios {
+test "the example table keeps a hazard that follows an excepted no" with scenarios {
   with_tool(() => {
     notes = "id,note\n1,no access due to leak\n2,no key dog loose\n3,no answer gate locked\n"
-    expect run_command("table", input: notes) == CommandResult {
+    expect run_with(example_table, notes) == CommandResult {
       stdout: """
         id,code,decided_by,overruled,cancelled
         1,SKIP-HAZARD,leak [SKIP-HAZARD rank 100 word 5],no access [SKIP-ACCESS rank 60 word 1],
@@ -50,11 +64,6 @@ test "the example table keeps a hazard that follows the no of another remark" wi
         """,
     }
   })
-}
-
-// Returns the code that the example table gives a note.
-fn example_code(note: Str) -> Text {
-  run_command("table", input: "id,note\n1,\"{note}\"\n").stdout.lines()[1].split(',').list()[1]
 }
 
 test "the example table clears a leak that's fixed and a dog that's shut in" with scenarios {
@@ -117,109 +126,7 @@ test "the example table codes the other notes in README.md's limits as it says" 
   })
 }
 
-test "a mistake in either file exits with 1, and prints no rows" with scenarios {
-  with_tool(() => {
-    write_file("bad", "{example_table}Dog,SKIP-OTHER,5,,,,\n")
-    expect run_command("bad notes")
-      == refusal(1, "bad, line 9: the phrase \"Dog\" is already on line 4")
-    expect run_command("table bad") == refusal(1, "bad, line 1: the header has no column \"id\"")
-    expect run_command("table", input: "{example_notes}1005,\"dog\n")
-      == refusal(1, "standard input, line 6: a quote isn't closed")
-  })
-}
-
-test "a sign in a phrase or an exception is a mistake, and so is a comma in an exception"
-    with scenarios {
-  with_tool(() => {
-    heading = "phrase,code,rank,negations"
-    write_file("low", "{heading}\nleak,HAZ,100,no\npressure <10,LOW,50,\n")
-    expect run_command("low notes") == refusal(
-      1,
-      "low, line 3: the phrase \"pressure <10\" has the sign <, but signs aren't matched",
-    )
-
-    write_file("high", "{heading},exceptions\nleak,HAZ,100,no,no access; no ≥ 5\n")
-    expect run_command("high notes") == refusal(
-      1,
-      "high, line 2: the exception \"no ≥ 5\" has the sign ≥, but signs aren't matched",
-    )
-
-    write_file(
-      "comma",
-      "{heading},exceptions\ndog,DOG,40,no,no key\nleak,HAZ,100,no,\"no access, no key\"\n",
-    )
-    expect run_command("comma notes") == refusal(
-      1,
-      "comma, line 3: the exception \"no access, no key\" has a clause end inside it (put ; between exceptions)",
-    )
-  })
-}
-
-test "a link that's a negation or isn't one word is a mistake, and so is a comma in a remark"
-    with scenarios {
-  with_tool(() => {
-    heading = "phrase,code,rank,negations"
-    write_file("never", "{heading},cleared_by,links\nleak,HAZ,100,no never,fixed,was NEVER\n")
-    expect run_command("never notes")
-      == refusal(1, "never, line 2: the link \"NEVER\" is also the row's negation \"never\"")
-
-    write_file("joined", "{heading},links\ndog,DOG,40,no,is was\nleak,HAZ,100,no,was;is\n")
-    expect run_command("joined notes") == refusal(
-      1,
-      "joined, line 3: the link \"was;is\" isn't one word (put only spaces between links)",
-    )
-
-    write_file(
-      "comma",
-      "{heading},cleared_by\ndog,DOG,40,no,inside\nleak,HAZ,100,no,\"fixed, repaired\"\n",
-    )
-    expect run_command("comma notes") == refusal(
-      1,
-      "comma, line 3: the remark \"fixed, repaired\" has a clause end inside it (put ; between remarks)",
-    )
-  })
-}
-
-test "a repeat with another code or rank is a mistake, and so is a sign in its remark"
-    with scenarios {
-  with_tool(() => {
-    heading = "phrase,code,rank,negations"
-    write_file("code", "{heading}\nleak,HAZ,100,no\ndog,DOG,40,no\nleak,haz,100,no\n")
-    expect run_command("code notes")
-      == refusal(1, "code, line 4: the phrase \"leak\" is already on line 2")
-
-    write_file(
-      "rank",
-      "{heading}\ndog,DOG,40,no\nleak,HAZ,100,no\nleak,HAZ,100,not\nleak,HAZ,99,no\n",
-    )
-    expect run_command("rank notes")
-      == refusal(1, "rank, line 5: the phrase \"leak\" is already on line 3")
-
-    write_file(
-      "sign",
-      "{heading},exceptions,cleared_by,links\nleak,HAZ,100,no,,fixed,\nleak,HAZ,100,no,,psi ≥ 5,\n",
-    )
-    expect run_command("sign notes")
-      == refusal(1, "sign, line 3: the remark \"psi ≥ 5\" has the sign ≥, but signs aren't matched")
-  })
-}
-
-fn run_with(table_file: Str, notes: Str) -> CommandResult {
-  write_file("t.csv", table_file)
-  run_command("t.csv", input: notes)
-}
-
-test "a list in a phrase's cell is a mistake" with scenarios {
-  with_tool(() => {
-    for cell in ["leak; leaking", "leak；leaking"] {
-      table_file = "phrase,code,rank,negations\ndog,DOG,40,no\n{cell},HAZ,100,no\n"
-      expect run_with(table_file, "id,note\n1,leak\n2,leaking\n") == refusal(
-        1,
-        "t.csv, line 3: the phrase \"{cell}\" has a semicolon between words (give each phrase its own row)",
-      )
-    }
-  })
-}
+// ## Headings
 
 test "spaces around a heading, and invisible characters in it, don't count" with scenarios {
   with_tool(() => {
@@ -243,16 +150,11 @@ test "spaces around a heading, and invisible characters in it, don't count" with
 
 test "a heading that's nearly right is a mistake, even beside the right one" with scenarios {
   with_tool(() => {
-    heading = "phrase,code,rank,negations"
-    expect run_with(
-      "{heading},exception\nleak,HAZ,100,no,no access\n",
-      "id,note\n1,no access due to leak\n",
-    ) == refusal(1, "t.csv, line 1: the heading \"exception\" should be \"exceptions\"")
-    expect run_with(
-      "{heading},cleared_by,Cleared By\nleak,HAZ,100,no,fixed,repaired\n",
-      "id,note\n1,leak repaired\n",
-    ) == refusal(1, "t.csv, line 1: the heading \"Cleared By\" should be \"cleared_by\"")
-    expect run_with("\n{heading},Link\n", "id,note\n")
+    expect run_with("{header},exception\nleak,HAZ,100,no,no access\n")
+      == refusal(1, "t.csv, line 1: the heading \"exception\" should be \"exceptions\"")
+    expect run_with("{header},cleared_by,Cleared By\nleak,HAZ,100,no,fixed,repaired\n")
+      == refusal(1, "t.csv, line 1: the heading \"Cleared By\" should be \"cleared_by\"")
+    expect run_with("\n{header},Link\n")
       == refusal(1, "t.csv, line 2: the heading \"Link\" should be \"links\"")
   })
 }
@@ -278,26 +180,7 @@ test "other headings are ignored, and so are near ones among the notes" with sce
   })
 }
 
-test "invisible characters don't count in a code or a rank, but stay in an id" with scenarios {
-  with_tool(() => {
-    heading = "phrase,code,rank,negations"
-    expect run_with(
-      "{heading}\nleak,\u{200b},100,no\ndog,DOG,40,no\n",
-      "id,note\n1,\"dog, leak\"\n",
-    ) == refusal(1, "t.csv, line 2: the code is empty")
-
-    rows = "leak,HAZ\u{200b},100,no\nleak,HAZ,100\u{200b},not\ndog,\u{200b} D\u{200b}OG,40,no\n"
-    notes = "id,note\n1\u{200b},\"dog, leak\"\n2,not a leak\n"
-    expect run_with("{heading}\n{rows}", notes) == CommandResult {
-      stdout: """
-        id,code,decided_by,overruled,cancelled
-        1\u{200b},HAZ,leak [HAZ rank 100 word 2],dog [DOG rank 40 word 1],
-        2,,,,leak [HAZ rank 100 word 3]
-
-        """,
-    }
-  })
-}
+// ## Blank rows
 
 test "a row of blank cells is skipped in the table, and above the notes' header" with scenarios {
   with_tool(() => {
@@ -316,11 +199,123 @@ test "a row of blank cells is skipped in the table, and above the notes' header"
 
 test "a skipped row counts in line numbers" with scenarios {
   with_tool(() => {
-    table_file = ",,,\nphrase,code,rank,negations\ndog,DOG,40,no\nleak; leaking,HAZ,100,no\n"
-    expect run_with(table_file, "id,note\n1,leak\n2,leaking\n") == refusal(
+    expect run_with(",,,\n{header}\ndog,DOG,40,no\nleak; leaking,HAZ,100,no\n") == refusal(
       1,
       "t.csv, line 4: the phrase \"leak; leaking\" has a semicolon between words (give each phrase its own row)",
     )
+  })
+}
+
+// ## A row's cells
+
+test "a list in a phrase's cell is a mistake" with scenarios {
+  with_tool(() => {
+    for cell in ["leak; leaking", "leak；leaking"] {
+      expect run_with("{header}\ndog,DOG,40,no\n{cell},HAZ,100,no\n") == refusal(
+        1,
+        "t.csv, line 3: the phrase \"{cell}\" has a semicolon between words (give each phrase its own row)",
+      )
+    }
+  })
+}
+
+test "a code that has only invisible characters is a mistake" with scenarios {
+  with_tool(() => {
+    expect run_with("{header}\nleak,\u{200b},100,no\ndog,DOG,40,no\n")
+      == refusal(1, "t.csv, line 2: the code is empty")
+  })
+}
+
+test "invisible characters don't count in a code or a rank, but stay in an id" with scenarios {
+  with_tool(() => {
+    rows = "leak,HAZ\u{200b},100,no\nleak,HAZ,100\u{200b},not\ndog,\u{200b} D\u{200b}OG,40,no\n"
+    notes = "id,note\n1\u{200b},\"dog, leak\"\n2,not a leak\n"
+    expect run_with("{header}\n{rows}", notes) == CommandResult {
+      stdout: """
+        id,code,decided_by,overruled,cancelled
+        1\u{200b},HAZ,leak [HAZ rank 100 word 2],dog [DOG rank 40 word 1],
+        2,,,,leak [HAZ rank 100 word 3]
+
+        """,
+    }
+  })
+}
+
+test "a sign in a phrase, an exception or a remark is a mistake" with scenarios {
+  with_tool(() => {
+    expect run_with("{header}\nleak,HAZ,100,no\npressure <10,LOW,50,\n") == refusal(
+      1,
+      "t.csv, line 3: the phrase \"pressure <10\" has the sign <, but signs aren't matched",
+    )
+
+    expect run_with("{header},exceptions\nleak,HAZ,100,no,no access; no ≥ 5\n") == refusal(
+      1,
+      "t.csv, line 2: the exception \"no ≥ 5\" has the sign ≥, but signs aren't matched",
+    )
+
+    rows = "leak,HAZ,100,no,,fixed,\nleak,HAZ,100,no,,psi ≥ 5,\n"
+    expect run_with("{header},exceptions,cleared_by,links\n{rows}") == refusal(
+      1,
+      "t.csv, line 3: the remark \"psi ≥ 5\" has the sign ≥, but signs aren't matched",
+    )
+  })
+}
+
+test "a comma in an exception or a remark is a mistake" with scenarios {
+  with_tool(() => {
+    excepting = "dog,DOG,40,no,no key\nleak,HAZ,100,no,\"no access, no key\"\n"
+    expect run_with("{header},exceptions\n{excepting}") == refusal(
+      1,
+      "t.csv, line 3: the exception \"no access, no key\" has a clause end inside it (put ; between exceptions)",
+    )
+
+    clearing = "dog,DOG,40,no,inside\nleak,HAZ,100,no,\"fixed, repaired\"\n"
+    expect run_with("{header},cleared_by\n{clearing}") == refusal(
+      1,
+      "t.csv, line 3: the remark \"fixed, repaired\" has a clause end inside it (put ; between remarks)",
+    )
+  })
+}
+
+test "a link that isn't one word is a mistake" with scenarios {
+  with_tool(() => {
+    expect run_with("{header},links\ndog,DOG,40,no,is was\nleak,HAZ,100,no,was;is\n") == refusal(
+      1,
+      "t.csv, line 3: the link \"was;is\" isn't one word (put only spaces between links)",
+    )
+  })
+}
+
+test "a link that's one of its row's negations is a mistake" with scenarios {
+  with_tool(() => {
+    expect run_with("{header},cleared_by,links\nleak,HAZ,100,no never,fixed,was NEVER\n")
+      == refusal(1, "t.csv, line 2: the link \"NEVER\" is also the row's negation \"never\"")
+  })
+}
+
+// ## Repeated rows
+
+test "a repeat with another code or rank is a mistake" with scenarios {
+  with_tool(() => {
+    expect run_with("{header}\nleak,HAZ,100,no\ndog,DOG,40,no\nleak,haz,100,no\n")
+      == refusal(1, "t.csv, line 4: the phrase \"leak\" is already on line 2")
+
+    rows = "dog,DOG,40,no\nleak,HAZ,100,no\nleak,HAZ,100,not\nleak,HAZ,99,no\n"
+    expect run_with("{header}\n{rows}")
+      == refusal(1, "t.csv, line 5: the phrase \"leak\" is already on line 3")
+  })
+}
+
+// ## Exit codes
+
+test "a mistake in either file exits with 1, names that file, and prints no rows" with scenarios {
+  with_tool(() => {
+    write_file("bad", "{example_table}Dog,SKIP-OTHER,5,,,,\n")
+    expect run_command("bad notes")
+      == refusal(1, "bad, line 9: the phrase \"Dog\" is already on line 4")
+    expect run_command("table bad") == refusal(1, "bad, line 1: the header has no column \"id\"")
+    expect run_with(example_table, "{example_notes}1005,\"dog\n")
+      == refusal(1, "standard input, line 6: a quote isn't closed")
   })
 }
 
@@ -330,14 +325,6 @@ test "a file that can't be read, or a wrong command line, exits with 2" with sce
     expect run_command("table x") == refusal(2, "\"x\": no such file or folder")
     expect run_command("").exit_code == 2
     expect run_command("--help").stdout.contains("usage")
-  })
-}
-
-test "a reader that goes away ends the tool with 141" with scenarios {
-  with_tool(() => {
-    process = start_command("table notes")
-    process.close_output()
-    expect process.wait_for_exit(1m) == 141
   })
 }
 
@@ -358,6 +345,16 @@ test "lost output exits with 3"
   expect Log.lines
     == [`notecode: the output is incomplete: "standard output": the system reported an error`]
 }
+
+test "a reader that goes away ends the tool with 141" with scenarios {
+  with_tool(() => {
+    process = start_command("table notes")
+    process.close_output()
+    expect process.wait_for_exit(1m) == 141
+  })
+}
+
+// ## Damaged input
 
 // Changes one byte of a valid file, or truncates the file there. A panic, or a loop that stops
 // making progress, fails this test.
