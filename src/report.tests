@@ -16,6 +16,8 @@ fn report_with(table_file: Str, notes: Str) -> Text {
 
 fn report_on(rows: Str) -> Text { report_with(phrases, "id,note\n{rows}") }
 
+// ## The report's rows
+
 test "a row has the phrase that decided, those it overruled and those that were cancelled" {
   expect report_on(`7,"gate locked, no leak, dog loose"`)
     == header
@@ -28,22 +30,39 @@ test "a note with no code still gets a row" {
     == "{header}1,,,,\n2,,,,\n3,,,,dog [DOG rank 50 word 2]\n"
 }
 
+test "a day with no notes has just the header" { expect report_on("") == header }
+
 test "ids are copied as they are, in their order, even if they repeat" {
   expect report_on("007,\n\"a,b\",\n 1,\n007,\n")
     == "{header}007,,,,\n\"a,b\",,,,\n 1,,,,\n007,,,,\n"
 }
 
-test "a negation doesn't reach into the next note" {
-  expect report_on("1,no\n2,leak\n") == "{header}1,,,,\n2,LEAK,leak [LEAK rank 99 word 1],,\n"
-}
+// ## Words and clauses
 
-test "a line break is spacing in the table, but ends a clause in a note" {
-  finder = Finder(phrase_table.read("phrase,code,rank,negations\n\"gate\nlocked\",GATE,1,\n"))
-  expect code_notes(finder, "id,note\n1,gate locked\n2,\"gate\nlocked\"\n")
-    == "{header}1,GATE,gate locked [GATE rank 1 word 1],,\n2,,,,\n"
-}
+test "a backtick between two letters is an apostrophe, in notes and in the table" {
+  table_file = """
+    phrase,code,rank,negations
+    est,EST,10,don't won`t
+    can't read,DIAL,50,
+    leak,HAZ,100,no
+    """
 
-test "a day with no notes has just the header" { expect report_on("") == header }
+  notes = """
+    id,note
+    1,don`t est
+    2,won't est
+    3,can`t read
+    4,`leak` at valve
+    """
+
+  expect report_with(table_file, notes) == header + """
+    1,,,,est [EST rank 10 word 2]
+    2,,,,est [EST rank 10 word 2]
+    3,DIAL,can't read [DIAL rank 50 word 1],,
+    4,HAZ,leak [HAZ rank 100 word 1],,
+
+    """
+}
 
 test "a number sign isn't the word no, and a trademark sign isn't part of a word" {
   expect report_on("1,meter № 12 leak\n2,meter Nº 12 leak\n3,dog™ loose\n4,¨dog¨\n")
@@ -52,6 +71,58 @@ test "a number sign isn't the word no, and a trademark sign isn't part of a word
       + "2,LEAK,leak [LEAK rank 99 word 4],,\n"
       + "3,LOOSE,dog loose [LOOSE rank 90 word 1],dog [DOG rank 50 word 1],\n"
       + "4,DOG,dog [DOG rank 50 word 1],,\n"
+}
+
+test "a note may have signs, which only separate its words" {
+  expect report_with(
+    "phrase,code,rank,negations\npressure 10,LOW,50,\n",
+    "id,note\n1,pressure >10\n",
+  ) == "{header}1,LOW,pressure 10 [LOW rank 50 word 1],,\n"
+}
+
+test "a bullet, and the ideographic stop and comma, end a clause" {
+  table_file = """
+    phrase,code,rank,negations
+    leak,HAZ,100,no
+    dog,DOG,40,no
+    gate locked,LOCK,70,no
+    """
+
+  notes = """
+    id,note
+    1,no dog • leak
+    2,no dog。leak
+    3,no dog、leak
+    4,no dog / leak
+    5,gate • locked
+    """
+
+  expect report_with(table_file, notes) == header + """
+    1,HAZ,leak [HAZ rank 100 word 3],,dog [DOG rank 40 word 2]
+    2,HAZ,leak [HAZ rank 100 word 3],,dog [DOG rank 40 word 2]
+    3,HAZ,leak [HAZ rank 100 word 3],,dog [DOG rank 40 word 2]
+    4,,,,leak [HAZ rank 100 word 3]; dog [DOG rank 40 word 2]
+    5,,,,
+
+    """
+}
+
+test "a line break is spacing in the table, but ends a clause in a note" {
+  table_file = "phrase,code,rank,negations\n\"gate\nlocked\",GATE,1,\n"
+  expect report_with(table_file, "id,note\n1,gate locked\n2,\"gate\nlocked\"\n")
+    == "{header}1,GATE,gate locked [GATE rank 1 word 1],,\n2,,,,\n"
+}
+
+// ## Negations and exceptions
+
+test "a negation doesn't reach into the next note" {
+  expect report_on("1,no\n2,leak\n") == "{header}1,,,,\n2,LEAK,leak [LEAK rank 99 word 1],,\n"
+}
+
+test "a table with no exceptions lets any earlier negation cancel" {
+  table_file = "phrase,code,rank,negations\nleak,HAZ,100,no\nno access,ACC,60,\n"
+  expect report_with(table_file, "id,note\n1,no access due to leak\n")
+    == "{header}1,ACC,no access [ACC rank 60 word 1],,leak [HAZ rank 100 word 5]\n"
 }
 
 test "the words of a row's exceptions aren't negations for that row, though others still are" {
@@ -114,75 +185,25 @@ test "an exception may overlap the phrase, but the word just before it always ca
     """
 }
 
-test "a table with no exceptions lets any earlier negation cancel, and a note may have signs" {
+// ## Remarks and links
+
+test "with no links, a remark must come straight after the phrase" {
   table_file = """
-    phrase,code,rank,negations
-    leak,HAZ,100,no
-    no access,ACC,60,
-    pressure 10,LOW,50,
+    phrase,code,rank,negations,cleared_by
+    leak,HAZ,100,no,fixed
     """
 
   notes = """
     id,note
-    1,no access due to leak
-    2,pressure >10
+    1,leak fixed
+    2,leak was fixed
+    3,leak unfixed
     """
 
   expect report_with(table_file, notes) == header + """
-    1,ACC,no access [ACC rank 60 word 1],,leak [HAZ rank 100 word 5]
-    2,LOW,pressure 10 [LOW rank 50 word 1],,
-
-    """
-}
-
-test "a backtick between two letters is an apostrophe, in notes and in the table" {
-  table_file = """
-    phrase,code,rank,negations
-    est,EST,10,don't won`t
-    can't read,DIAL,50,
-    leak,HAZ,100,no
-    """
-
-  notes = """
-    id,note
-    1,don`t est
-    2,won't est
-    3,can`t read
-    4,`leak` at valve
-    """
-
-  expect report_with(table_file, notes) == header + """
-    1,,,,est [EST rank 10 word 2]
-    2,,,,est [EST rank 10 word 2]
-    3,DIAL,can't read [DIAL rank 50 word 1],,
-    4,HAZ,leak [HAZ rank 100 word 1],,
-
-    """
-}
-
-test "a bullet, and the ideographic stop and comma, end a clause" {
-  table_file = """
-    phrase,code,rank,negations
-    leak,HAZ,100,no
-    dog,DOG,40,no
-    gate locked,LOCK,70,no
-    """
-
-  notes = """
-    id,note
-    1,no dog • leak
-    2,no dog。leak
-    3,no dog、leak
-    4,no dog / leak
-    5,gate • locked
-    """
-
-  expect report_with(table_file, notes) == header + """
-    1,HAZ,leak [HAZ rank 100 word 3],,dog [DOG rank 40 word 2]
-    2,HAZ,leak [HAZ rank 100 word 3],,dog [DOG rank 40 word 2]
-    3,HAZ,leak [HAZ rank 100 word 3],,dog [DOG rank 40 word 2]
-    4,,,,leak [HAZ rank 100 word 3]; dog [DOG rank 40 word 2]
-    5,,,,
+    1,,,,leak [HAZ rank 100 word 1 cleared at word 2]
+    2,HAZ,leak [HAZ rank 100 word 1],,
+    3,HAZ,leak [HAZ rank 100 word 1],,
 
     """
 }
@@ -288,59 +309,61 @@ test "a remark that has a word inside an exception doesn't clear" {
     """
 }
 
-test "a remark may clear several places of its own row, and uses up no words" {
-  table_file = """
-    phrase,code,rank,negations,cleared_by,links
-    leak,HAZ,100,not,fixed; Fixed;; now fixed; not found,now leak
-    gas leak,GAS,200,,leak fixed; capped,
-    fixed,WORK,5,,,
-    dog,DOG,40,not,,
-    locked but open,LOCK,70,,today,
+// These phrases and remarks share words with one another.
+const overlapping = """
+  phrase,code,rank,negations,cleared_by,links
+  leak,HAZ,100,not,fixed; Fixed;; now fixed; not found,now leak
+  gas leak,GAS,200,,leak fixed; capped,
+  fixed,WORK,5,,,
+  dog,DOG,40,not,,
+  locked but open,LOCK,70,,today,
+  """
+
+test "a remark clears only its own row's phrase, and may clear it in several places" {
+  notes = """
+    id,note
+    1,gas leak fixed
+    2,gas leak capped
+    3,leak leak fixed
     """
 
+  expect report_with(overlapping, notes) == header + """
+    1,GAS,gas leak [GAS rank 200 word 1],fixed [WORK rank 5 word 3],leak [HAZ rank 100 word 2 cleared at word 3]
+    2,HAZ,leak [HAZ rank 100 word 2],,gas leak [GAS rank 200 word 1 cleared at word 3]
+    3,WORK,fixed [WORK rank 5 word 3],,leak [HAZ rank 100 word 1 cleared at word 3]; leak [HAZ rank 100 word 2 cleared at word 3]
+
+    """
+}
+
+test "a remark uses up no words, so they may still be a phrase or a negation" {
   notes = """
     id,note
     1,leak now fixed
-    2,gas leak fixed
-    3,gas leak capped
-    4,leak leak fixed
-    5,"not dog, leak not found"
-    6,leak not found dog
-    7,locked but open today only
+    2,"not dog, leak not found"
+    3,leak not found dog
     """
 
-  expect report_with(table_file, notes) == header + """
+  expect report_with(overlapping, notes) == header + """
     1,WORK,fixed [WORK rank 5 word 3],,leak [HAZ rank 100 word 1 cleared at word 2]
-    2,GAS,gas leak [GAS rank 200 word 1],fixed [WORK rank 5 word 3],leak [HAZ rank 100 word 2 cleared at word 3]
-    3,HAZ,leak [HAZ rank 100 word 2],,gas leak [GAS rank 200 word 1 cleared at word 3]
-    4,WORK,fixed [WORK rank 5 word 3],,leak [HAZ rank 100 word 1 cleared at word 3]; leak [HAZ rank 100 word 2 cleared at word 3]
-    5,,,,leak [HAZ rank 100 word 3 cleared at word 4]; dog [DOG rank 40 word 2]
-    6,,,,leak [HAZ rank 100 word 1 cleared at word 2]; dog [DOG rank 40 word 4]
-    7,,,,locked but open [LOCK rank 70 word 1 cleared at word 4]
+    2,,,,leak [HAZ rank 100 word 3 cleared at word 4]; dog [DOG rank 40 word 2]
+    3,,,,leak [HAZ rank 100 word 1 cleared at word 2]; dog [DOG rank 40 word 4]
 
     """
 }
 
-test "with no links, a remark must come straight after the phrase" {
-  table_file = """
-    phrase,code,rank,negations,cleared_by
-    leak,HAZ,100,no,fixed
-    """
-
+test "a remark is measured from the clause of the phrase's last word" {
   notes = """
     id,note
-    1,leak fixed
-    2,leak was fixed
-    3,leak unfixed
+    1,locked but open today only
     """
 
-  expect report_with(table_file, notes) == header + """
-    1,,,,leak [HAZ rank 100 word 1 cleared at word 2]
-    2,HAZ,leak [HAZ rank 100 word 1],,
-    3,HAZ,leak [HAZ rank 100 word 1],,
+  expect report_with(overlapping, notes) == header + """
+    1,,,,locked but open [LOCK rank 70 word 1 cleared at word 4]
 
     """
 }
+
+// ## Repeated rows
 
 test "copies of a row are reported as that one row" {
   table_file = """
@@ -437,6 +460,8 @@ test "an exception from one row of a phrase stops a remark from another" {
 
     """
 }
+
+// ## A list in a phrase's cell
 
 // What an analyst may type between the semicolons of a cell.
 table Piece | text: Str    | has_words: Bool {
