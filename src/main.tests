@@ -126,6 +126,25 @@ test "the example table codes the other notes in README.md's limits as it says" 
   })
 }
 
+// ## Files as other programs save them
+
+test "notes may have a byte-order mark, CR LF, other columns and quoted cells" with scenarios {
+  with_tool(() => {
+    rows = "leak,HAZ,100,no\ngate-locked,LOCK,70,no\nLeak,HAZ,100,\ngate locked,LOCK,70,not\n"
+    notes = "\u{feff}Note,route,ID\r\n\"no dog\r\nleak\",7,007\r\n  \r\n"
+      + "not gate locked,7,\"a,b\"\r\ngate-locked,7,007\r\n"
+    expect run_with("{header}\n{rows}", notes) == CommandResult {
+      stdout: """
+        id,code,decided_by,overruled,cancelled
+        007,HAZ,Leak [HAZ rank 100 word 3],,
+        "a,b",,,,gate locked [LOCK rank 70 word 2]
+        007,LOCK,gate locked [LOCK rank 70 word 1],,
+
+        """,
+    }
+  })
+}
+
 // ## Headings
 
 test "spaces around a heading, and invisible characters in it, don't count" with scenarios {
@@ -156,6 +175,13 @@ test "a heading that's nearly right is a mistake, even beside the right one" wit
       == refusal(1, "t.csv, line 1: the heading \"Cleared By\" should be \"cleared_by\"")
     expect run_with("\n{header},Link\n")
       == refusal(1, "t.csv, line 2: the heading \"Link\" should be \"links\"")
+  })
+}
+
+test "a missing column is reported ahead of a heading that's nearly right" with scenarios {
+  with_tool(() => {
+    expect run_with("exception,phrase,code,negations\nno access,leak,HAZ,no\n")
+      == refusal(1, "t.csv, line 1: the header has no column \"rank\"")
   })
 }
 
@@ -197,6 +223,15 @@ test "a row of blank cells is skipped in the table, and above the notes' header"
   })
 }
 
+test "below the notes' header, a row of blank cells must have the header's width" with scenarios {
+  with_tool(() => {
+    expect run_with("{header}\nleak,HAZ,100,no\n", "id,note\n1,leak\n,,\n2,no leak\n") == refusal(
+      1,
+      "standard input, line 3: a row has a different number of cells than the header (a cell that has a comma needs quotes)",
+    )
+  })
+}
+
 test "a skipped row counts in line numbers" with scenarios {
   with_tool(() => {
     expect run_with(",,,\n{header}\ndog,DOG,40,no\nleak; leaking,HAZ,100,no\n") == refusal(
@@ -215,6 +250,22 @@ test "a list in a phrase's cell is a mistake" with scenarios {
         1,
         "t.csv, line 3: the phrase \"{cell}\" has a semicolon between words (give each phrase its own row)",
       )
+    }
+  })
+}
+
+test "a small semicolon or a Greek question mark in a phrase only ends a clause" with scenarios {
+  with_tool(() => {
+    for cell in ["leak﹔ leaking", "leak\u{37e} leaking"] {
+      table_file = "{header},comment\n,,,,hazards\n{cell},HAZ,100,no,\n"
+      expect run_with(table_file, "id,note\n1,leak\n2,\"leak, leaking\"\n") == CommandResult {
+        stdout: """
+          id,code,decided_by,overruled,cancelled
+          1,,,,
+          2,HAZ,{cell} [HAZ rank 100 word 1],,
+
+          """,
+      }
     }
   })
 }
@@ -303,6 +354,16 @@ test "a repeat with another code or rank is a mistake" with scenarios {
     rows = "dog,DOG,40,no\nleak,HAZ,100,no\nleak,HAZ,100,not\nleak,HAZ,99,no\n"
     expect run_with("{header}\n{rows}")
       == refusal(1, "t.csv, line 5: the phrase \"leak\" is already on line 3")
+  })
+}
+
+test "a link that's a negation in another row of its phrase is a mistake" with scenarios {
+  with_tool(() => {
+    rows = "leak,HAZ,100,,fixed,was never\ndog,DOG,40,no,,\nleak,HAZ,100,no never,,\n"
+    expect run_with("{header},cleared_by,links\n{rows}") == refusal(
+      1,
+      "t.csv, line 4: \"never\" is both a link and a negation of \"leak\", first listed on line 2",
+    )
   })
 }
 

@@ -8,6 +8,7 @@ const phrases = """
   leak,LEAK,99,no
   """
 
+const leak_only = "phrase,code,rank,negations\nleak,HAZ,100,no not w/o\n"
 const header = "id,code,decided_by,overruled,cancelled\n"
 
 fn report_with(table_file: Str, notes: Str) -> Text {
@@ -37,7 +38,43 @@ test "ids are copied as they are, in their order, even if they repeat" {
     == "{header}007,,,,\n\"a,b\",,,,\n 1,,,,\n007,,,,\n"
 }
 
+// ## Ranks
+
+test "the highest rank decides, then the earlier start, and then the longer phrase" {
+  table_file = """
+    phrase,code,rank,negations
+    gate,GATE,50,
+    dog,DOG,50,no
+    gate locked,LOCK,50,
+    locked out,OUT,60,
+    est,EST,-1,
+    """
+
+  notes = """
+    id,note
+    1,"dog, gate locked"
+    2,"gate locked, dog"
+    3,gate locked out
+    4,"west side, est"
+    5,"no dog, dog"
+    """
+
+  expect report_with(table_file, notes) == header + """
+    1,DOG,dog [DOG rank 50 word 1],gate locked [LOCK rank 50 word 2]; gate [GATE rank 50 word 2],
+    2,LOCK,gate locked [LOCK rank 50 word 1],gate [GATE rank 50 word 1]; dog [DOG rank 50 word 3],
+    3,OUT,locked out [OUT rank 60 word 2],gate locked [LOCK rank 50 word 1]; gate [GATE rank 50 word 1],
+    4,EST,est [EST rank -1 word 3],,
+    5,DOG,dog [DOG rank 50 word 3],,dog [DOG rank 50 word 2]
+
+    """
+}
+
 // ## Words and clauses
+
+test "a phrase matches whole words, in any form of their letters" {
+  expect report_with(leak_only, "id,note\n1,ＬＥＡＫ\n2,leaks\n")
+    == "{header}1,HAZ,leak [HAZ rank 100 word 1],,\n2,,,,\n"
+}
 
 test "a backtick between two letters is an apostrophe, in notes and in the table" {
   table_file = """
@@ -114,6 +151,33 @@ test "a line break is spacing in the table, but ends a clause in a note" {
 }
 
 // ## Negations and exceptions
+
+test "a negation reaches to the end of its clause, and no further" {
+  notes = """
+    id,note
+    1,read w/o leak
+    2,no 1.5 gal leak
+    3,no vis. leak
+    4,no-leak
+    5,no dog - leak
+    6,no dog but leak
+    """
+
+  expect report_with(leak_only, notes) == header + """
+    1,,,,leak [HAZ rank 100 word 3]
+    2,,,,leak [HAZ rank 100 word 4]
+    3,HAZ,leak [HAZ rank 100 word 3],,
+    4,,,,leak [HAZ rank 100 word 2]
+    5,HAZ,leak [HAZ rank 100 word 3],,
+    6,HAZ,leak [HAZ rank 100 word 4],,
+
+    """
+}
+
+test "a second negation doesn't undo the first" {
+  expect report_with(leak_only, "id,note\n1,not no leak\n")
+    == "{header}1,,,,leak [HAZ rank 100 word 3]\n"
+}
 
 test "a negation doesn't reach into the next note" {
   expect report_on("1,no\n2,leak\n") == "{header}1,,,,\n2,LEAK,leak [LEAK rank 99 word 1],,\n"
