@@ -1,7 +1,7 @@
 // Joins the rows of the table that list the same phrase, so that they count as one row.
+import ./mistake { Mistake }
 import ./ranking { Clearing, Phrase }
 import ./search { key_for }
-import ./sheet { Mistake }
 import ./words { Word }
 
 // What a row may add to its phrase.

@@ -6,10 +6,10 @@ must be proved
 import cli
 import io
 import system
+import ./mistake { Mistake }
 import ./phrase_table
 import ./report
 import ./search { Finder }
-import ./sheet { Mistake }
 
 // Gives each meter reader's note a skip or estimate code, or none, and prints a report as CSV.
 data Options {

@@ -1,14 +1,29 @@
 // Reads the analysts' table, and refuses a row that could never match or is ambiguous.
 import unicode
+import ./header { Column }
 import ./joining { Joiner, has_no_negating_link }
+import ./mistake { Mistake }
 import ./ranking { Clearing, Phrase }
 import ./search
-import ./sheet { Mistake, Sheet }
+import ./sheet { Sheet }
 import ./visible
 import ./words { Word }
 
-const optional_columns: List<Text> = ["exceptions", "cleared_by", "links"]
-const columns: List<Text> = ["phrase", "code", "rank", "negations"] + optional_columns
+// The table's columns. `read_row` gets a row's cells in this order, whichever order the file has.
+table Cell   | is_optional: Bool {
+  phrase     | false
+  code       | false
+  rank       | false
+  negations  | false
+  exceptions | true
+  cleared_by | true
+  links      | true
+}
+
+const columns: List<Column> =
+  Cell.all.map(it => Column { name: it.name, is_optional: it.is_optional })
+
+fn Cell.among(self, cells: [Text]) -> Str { cells[Int(self)] }
 
 // `rows` has what was read from each of `given` that isn't blank, in order.
 spec fn are_read_from(rows: [Phrase], given: [List<List<u8>>]) -> Bool {
@@ -28,7 +43,7 @@ spec fn is_read_from(row: Phrase, given: [List<u8>]) -> Bool {
 spec data Rows { all: List<Phrase> }
 
 pub fn read(file: [u8]) -> List<Phrase> {
-  spec given = sheet.rows_in(file, columns)
+  spec given = sheet.rows_in(file, header.names_of(columns))
 
   claim if succeeds { search.is_usable(result) }
 
@@ -55,7 +70,7 @@ pub fn read(file: [u8]) -> List<Phrase> {
   }
 
   var joiner = Joiner()
-  var input = Sheet(file, columns, optional: optional_columns, allows_ragged_blanks: true)
+  var input = Sheet(file, columns, allows_ragged_blanks: true)
   while input.next() is some(cells) {
     spec done = given.size - input.remaining().size
 
@@ -90,28 +105,29 @@ fn read_row(line: Int, cells: [Text]) -> Phrase {
 
   // The code and the rank are what the analyst sees in their cells.
   claim if succeeds {
-    result.code.bytes == visible.seen_in(cells[1])
-      and parsed_int(visible.seen_in(cells[2])) == result.rank
+    result.code.bytes == visible.seen_in(cells[Int(Cell.code)])
+      and parsed_int(visible.seen_in(cells[Int(Cell.rank)])) == result.rank
   }
 
-  text = unicode.words(cells[0]).join(" ")
+  text = unicode.words(Cell.phrase.among(cells)).join(" ")
   refuse_signs(line, "phrase", text)
   refuse_list(line, text)
   if words.split(text).is_empty() { fail Mistake { line, message: "the phrase has no words" } }
 
   // In the report, an empty code means that a note has none.
-  code = visible.trim(cells[1])
+  code = visible.trim(Cell.code.among(cells))
   if code.is_empty() { fail Mistake { line, message: "the code is empty" } }
 
-  rank = visible.trim(cells[2]).to_int() else fail Mistake {
+  rank = visible.trim(Cell.rank.among(cells)).to_int() else fail Mistake {
     line,
-    message: "the rank \"{cells[2]}\" isn't a whole number that fits in 64 bits",
+    message: "the rank \"{Cell.rank.among(cells)}\" isn't a whole number that fits in 64 bits",
   }
 
-  negations = unicode.words(cells[3]).map(typed => read_word(line, "negation", typed))
-  exceptions = Frozen.of(read_pieces(line, "exception", cells[4]))
-  remarks = read_pieces(line, "remark", cells[5])
-  links = unicode.words(cells[6]).map(typed => read_link(line, typed, negations))
+  negations =
+    unicode.words(Cell.negations.among(cells)).map(typed => read_word(line, "negation", typed))
+  exceptions = Frozen.of(read_pieces(line, "exception", Cell.exceptions.among(cells)))
+  remarks = read_pieces(line, "remark", Cell.cleared_by.among(cells))
+  links = unicode.words(Cell.links.among(cells)).map(typed => read_link(line, typed, negations))
   cleared_by = Frozen.of(Clearing { remarks, links })
   Phrase { text, code, rank, negations, exceptions, cleared_by }
 }

@@ -1,12 +1,14 @@
 // Codes a day's notes, and writes the report as CSV.
 import csv
 import ./coding
+import ./header { Column }
 import ./output { Output, as_bytes }
 import ./ranking { Occurrence }
 import ./search { Finder }
 import ./sheet { Sheet }
 import ./verdict { Cancellation, Verdict }
 
+const columns: List<Column> = [Column { name: "id" }, Column { name: "note" }]
 const headings: List<Text> = ["id", "code", "decided_by", "overruled", "cancelled"]
 
 pub fn code_notes(finder: Finder, notes: [u8]) -> Text {
@@ -26,7 +28,7 @@ pub fn code_notes(finder: Finder, notes: [u8]) -> Text {
     }
   }
 
-  var input = Sheet(notes, ["id", "note"]), report = Output()
+  var input = Sheet(notes, columns), report = Output()
   report.add(headings)
   while input.next() is some(cells) {
     spec done = report.rows.size - 1

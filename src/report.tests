@@ -9,7 +9,7 @@ const phrases = """
   """
 
 const leak_only = "phrase,code,rank,negations\nleak,HAZ,100,no not w/o\n"
-const header = "id,code,decided_by,overruled,cancelled\n"
+const first_line = "id,code,decided_by,overruled,cancelled\n"
 
 fn report_with(table_file: Str, notes: Str) -> Text {
   code_notes(Finder(phrase_table.read(table_file)), notes)
@@ -21,21 +21,21 @@ fn report_on(rows: Str) -> Text { report_with(phrases, "id,note\n{rows}") }
 
 test "a row has the phrase that decided, those it overruled and those that were cancelled" {
   expect report_on(`7,"gate locked, no leak, dog loose"`)
-    == header
+    == first_line
       + "7,LOOSE,dog loose [LOOSE rank 90 word 5],"
       + "gate locked [GATE rank 50 word 1]; dog [DOG rank 50 word 5],leak [LEAK rank 99 word 4]\n"
 }
 
 test "a note with no code still gets a row" {
   expect report_on("1,\n2,read ok\n3,no dog\n")
-    == "{header}1,,,,\n2,,,,\n3,,,,dog [DOG rank 50 word 2]\n"
+    == "{first_line}1,,,,\n2,,,,\n3,,,,dog [DOG rank 50 word 2]\n"
 }
 
-test "a day with no notes has just the header" { expect report_on("") == header }
+test "a day with no notes has just the header" { expect report_on("") == first_line }
 
 test "ids are copied as they are, in their order, even if they repeat" {
   expect report_on("007,\n\"a,b\",\n 1,\n007,\n")
-    == "{header}007,,,,\n\"a,b\",,,,\n 1,,,,\n007,,,,\n"
+    == "{first_line}007,,,,\n\"a,b\",,,,\n 1,,,,\n007,,,,\n"
 }
 
 // ## Ranks
@@ -59,7 +59,7 @@ test "the highest rank decides, then the earlier start, and then the longer phra
     5,"no dog, dog"
     """
 
-  expect report_with(table_file, notes) == header + """
+  expect report_with(table_file, notes) == first_line + """
     1,DOG,dog [DOG rank 50 word 1],gate locked [LOCK rank 50 word 2]; gate [GATE rank 50 word 2],
     2,LOCK,gate locked [LOCK rank 50 word 1],gate [GATE rank 50 word 1]; dog [DOG rank 50 word 3],
     3,OUT,locked out [OUT rank 60 word 2],gate locked [LOCK rank 50 word 1]; gate [GATE rank 50 word 1],
@@ -73,7 +73,7 @@ test "the highest rank decides, then the earlier start, and then the longer phra
 
 test "a phrase matches whole words, in any form of their letters" {
   expect report_with(leak_only, "id,note\n1,ＬＥＡＫ\n2,leaks\n")
-    == "{header}1,HAZ,leak [HAZ rank 100 word 1],,\n2,,,,\n"
+    == "{first_line}1,HAZ,leak [HAZ rank 100 word 1],,\n2,,,,\n"
 }
 
 test "a backtick between two letters is an apostrophe, in notes and in the table" {
@@ -92,7 +92,7 @@ test "a backtick between two letters is an apostrophe, in notes and in the table
     4,`leak` at valve
     """
 
-  expect report_with(table_file, notes) == header + """
+  expect report_with(table_file, notes) == first_line + """
     1,,,,est [EST rank 10 word 2]
     2,,,,est [EST rank 10 word 2]
     3,DIAL,can't read [DIAL rank 50 word 1],,
@@ -103,7 +103,7 @@ test "a backtick between two letters is an apostrophe, in notes and in the table
 
 test "a number sign isn't the word no, and a trademark sign isn't part of a word" {
   expect report_on("1,meter № 12 leak\n2,meter Nº 12 leak\n3,dog™ loose\n4,¨dog¨\n")
-    == header
+    == first_line
       + "1,LEAK,leak [LEAK rank 99 word 3],,\n"
       + "2,LEAK,leak [LEAK rank 99 word 4],,\n"
       + "3,LOOSE,dog loose [LOOSE rank 90 word 1],dog [DOG rank 50 word 1],\n"
@@ -114,7 +114,7 @@ test "a note may have signs, which only separate its words" {
   expect report_with(
     "phrase,code,rank,negations\npressure 10,LOW,50,\n",
     "id,note\n1,pressure >10\n",
-  ) == "{header}1,LOW,pressure 10 [LOW rank 50 word 1],,\n"
+  ) == "{first_line}1,LOW,pressure 10 [LOW rank 50 word 1],,\n"
 }
 
 test "a bullet, and the ideographic stop and comma, end a clause" {
@@ -134,7 +134,7 @@ test "a bullet, and the ideographic stop and comma, end a clause" {
     5,gate • locked
     """
 
-  expect report_with(table_file, notes) == header + """
+  expect report_with(table_file, notes) == first_line + """
     1,HAZ,leak [HAZ rank 100 word 3],,dog [DOG rank 40 word 2]
     2,HAZ,leak [HAZ rank 100 word 3],,dog [DOG rank 40 word 2]
     3,HAZ,leak [HAZ rank 100 word 3],,dog [DOG rank 40 word 2]
@@ -147,7 +147,7 @@ test "a bullet, and the ideographic stop and comma, end a clause" {
 test "a line break is spacing in the table, but ends a clause in a note" {
   table_file = "phrase,code,rank,negations\n\"gate\nlocked\",GATE,1,\n"
   expect report_with(table_file, "id,note\n1,gate locked\n2,\"gate\nlocked\"\n")
-    == "{header}1,GATE,gate locked [GATE rank 1 word 1],,\n2,,,,\n"
+    == "{first_line}1,GATE,gate locked [GATE rank 1 word 1],,\n2,,,,\n"
 }
 
 // ## Negations and exceptions
@@ -163,7 +163,7 @@ test "a negation reaches to the end of its clause, and no further" {
     6,no dog but leak
     """
 
-  expect report_with(leak_only, notes) == header + """
+  expect report_with(leak_only, notes) == first_line + """
     1,,,,leak [HAZ rank 100 word 3]
     2,,,,leak [HAZ rank 100 word 4]
     3,HAZ,leak [HAZ rank 100 word 3],,
@@ -176,17 +176,17 @@ test "a negation reaches to the end of its clause, and no further" {
 
 test "a second negation doesn't undo the first" {
   expect report_with(leak_only, "id,note\n1,not no leak\n")
-    == "{header}1,,,,leak [HAZ rank 100 word 3]\n"
+    == "{first_line}1,,,,leak [HAZ rank 100 word 3]\n"
 }
 
 test "a negation doesn't reach into the next note" {
-  expect report_on("1,no\n2,leak\n") == "{header}1,,,,\n2,LEAK,leak [LEAK rank 99 word 1],,\n"
+  expect report_on("1,no\n2,leak\n") == "{first_line}1,,,,\n2,LEAK,leak [LEAK rank 99 word 1],,\n"
 }
 
 test "a table with no exceptions lets any earlier negation cancel" {
   table_file = "phrase,code,rank,negations\nleak,HAZ,100,no\nno access,ACC,60,\n"
   expect report_with(table_file, "id,note\n1,no access due to leak\n")
-    == "{header}1,ACC,no access [ACC rank 60 word 1],,leak [HAZ rank 100 word 5]\n"
+    == "{first_line}1,ACC,no access [ACC rank 60 word 1],,leak [HAZ rank 100 word 5]\n"
 }
 
 test "the words of a row's exceptions aren't negations for that row, though others still are" {
@@ -208,7 +208,7 @@ test "the words of a row's exceptions aren't negations for that row, though othe
     7,"no one, home"
     """
 
-  expect report_with(table_file, notes) == header + """
+  expect report_with(table_file, notes) == first_line + """
     1,HAZ,leak [HAZ rank 100 word 5],no access [ACC rank 60 word 1],
     2,HAZ,leak [HAZ rank 100 word 3],no access [ACC rank 60 word 1],
     3,DOG,dog [DOG rank 40 word 4],,
@@ -237,7 +237,7 @@ test "an exception may overlap the phrase, but the word just before it always ca
     7,no leak or leak
     """
 
-  expect report_with(table_file, notes) == header + """
+  expect report_with(table_file, notes) == first_line + """
     1,HAZ,leak [HAZ rank 100 word 4],,
     2,,,,leak [HAZ rank 100 word 3]
     3,,,,leak [HAZ rank 100 word 2]
@@ -264,7 +264,7 @@ test "with no links, a remark must come straight after the phrase" {
     3,leak unfixed
     """
 
-  expect report_with(table_file, notes) == header + """
+  expect report_with(table_file, notes) == first_line + """
     1,,,,leak [HAZ rank 100 word 1 cleared at word 2]
     2,HAZ,leak [HAZ rank 100 word 1],,
     3,HAZ,leak [HAZ rank 100 word 1],,
@@ -294,7 +294,7 @@ test "a remark clears the phrase before it, over a few links, and the best of th
     11,gate locked fixed
     """
 
-  expect report_with(table_file, notes) == header + """
+  expect report_with(table_file, notes) == first_line + """
     1,,,,leak [HAZ rank 100 word 1 cleared at word 2]
     2,,,,leak [HAZ rank 100 word 1 cleared at word 3]
     3,LOCK,gate locked [LOCK rank 70 word 3],,leak [HAZ rank 100 word 1 cleared at word 2]
@@ -330,7 +330,7 @@ test "a remark in the next clause, or one that ends with a negation, clears only
     10,leak no dog
     """
 
-  expect report_with(table_file, notes) == header + """
+  expect report_with(table_file, notes) == first_line + """
     1,,,,leak [HAZ rank 100 word 1 cleared at word 2]
     2,,,,leak [HAZ rank 100 word 1 cleared at word 5]
     3,,,,leak [HAZ rank 100 word 1 cleared at word 2]
@@ -362,7 +362,7 @@ test "a remark that has a word inside an exception doesn't clear" {
     6,no access leak fixed
     """
 
-  expect report_with(table_file, notes) == header + """
+  expect report_with(table_file, notes) == first_line + """
     1,,,,dog [DOG rank 40 word 1 cleared at word 3]
     2,DOG,dog [DOG rank 40 word 1],,
     3,DOG,dog [DOG rank 40 word 1],,
@@ -391,7 +391,7 @@ test "a remark clears only its own row's phrase, and may clear it in several pla
     3,leak leak fixed
     """
 
-  expect report_with(overlapping, notes) == header + """
+  expect report_with(overlapping, notes) == first_line + """
     1,GAS,gas leak [GAS rank 200 word 1],fixed [WORK rank 5 word 3],leak [HAZ rank 100 word 2 cleared at word 3]
     2,HAZ,leak [HAZ rank 100 word 2],,gas leak [GAS rank 200 word 1 cleared at word 3]
     3,WORK,fixed [WORK rank 5 word 3],,leak [HAZ rank 100 word 1 cleared at word 3]; leak [HAZ rank 100 word 2 cleared at word 3]
@@ -407,7 +407,7 @@ test "a remark uses up no words, so they may still be a phrase or a negation" {
     3,leak not found dog
     """
 
-  expect report_with(overlapping, notes) == header + """
+  expect report_with(overlapping, notes) == first_line + """
     1,WORK,fixed [WORK rank 5 word 3],,leak [HAZ rank 100 word 1 cleared at word 2]
     2,,,,leak [HAZ rank 100 word 3 cleared at word 4]; dog [DOG rank 40 word 2]
     3,,,,leak [HAZ rank 100 word 1 cleared at word 2]; dog [DOG rank 40 word 4]
@@ -421,7 +421,7 @@ test "a remark is measured from the clause of the phrase's last word" {
     1,locked but open today only
     """
 
-  expect report_with(overlapping, notes) == header + """
+  expect report_with(overlapping, notes) == first_line + """
     1,,,,locked but open [LOCK rank 70 word 1 cleared at word 4]
 
     """
@@ -444,7 +444,7 @@ test "copies of a row are reported as that one row" {
     2,"no leak, dog"
     """
 
-  expect report_with(table_file, notes) == header + """
+  expect report_with(table_file, notes) == first_line + """
     1,HAZ,leak [HAZ rank 100 word 2],dog [DOG rank 40 word 1],
     2,DOG,dog [DOG rank 40 word 3],,leak [HAZ rank 100 word 2]
 
@@ -468,7 +468,7 @@ test "a repeated row adds its negations, and an empty cell takes none away" {
     4,leak
     """
 
-  expect report_with(table_file, notes) == header + """
+  expect report_with(table_file, notes) == first_line + """
     1,,,,leak [HAZ rank 100 word 2]
     2,,,,leak [HAZ rank 100 word 3]
     3,DOG,dog [DOG rank 40 word 2],,
@@ -495,7 +495,7 @@ test "a link from one row of a phrase leads to a remark from another" {
     5,leak being fixed
     """
 
-  expect report_with(table_file, notes) == header + """
+  expect report_with(table_file, notes) == first_line + """
     1,LOCK,gate locked [LOCK rank 70 word 5],,leak [HAZ rank 100 word 1 cleared at word 4]
     2,,,,leak [HAZ rank 100 word 1 cleared at word 3]
     3,HAZ,leak [HAZ rank 100 word 5],,
@@ -518,7 +518,7 @@ test "an exception from one row of a phrase stops a remark from another" {
     2,dog inside fence
     """
 
-  expect report_with(table_file, notes) == header + """
+  expect report_with(table_file, notes) == first_line + """
     1,,,,dog [DOG rank 90 word 1 cleared at word 3]
     2,DOG,dog [DOG rank 90 word 1],,
 

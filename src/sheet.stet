@@ -1,9 +1,8 @@
 // Reads the named columns of a CSV file that has a header.
 import csv
+import ./header { Column }
+import ./mistake { Mistake, malformed }
 import ./visible
-
-// What's wrong with an input file, and on which line, counted from 1.
-pub data Mistake { line: Int, message: Text }
 
 // Each row must have `width` cells, unless it's blank and `allows_ragged_blanks` is set.
 // `positions` says which cells are in the wanted columns, and has none for a column that the file
@@ -20,9 +19,9 @@ pub type Sheet {
   }
 
 // A file's rows after its header, in order, each with the cells that are under these headings.
-pub spec fn rows_in(file: [u8], columns: [Text]) -> List<List<List<u8>>> {
+pub spec fn rows_in(file: [u8], names: [Text]) -> List<List<List<u8>>> {
   rows = table_in(file)
-  picked(body_of(rows), columns.map(column => headings_of(rows).find(column.bytes)))
+  picked(body_of(rows), header.positions_in(rows.first() else [], names))
 }
 
 spec fn table_in(file: [u8]) -> List<List<List<u8>>> {
@@ -46,10 +45,6 @@ spec fn is_blank_line(row: [List<u8>]) -> Bool {
   row.size == 1 and every c in utf8_chars(row[0]) { is_blank_char(c) }
 }
 
-spec fn headings_of(rows: [List<List<u8>>]) -> List<List<u8>> {
-  (rows.first() else []).map(heading => visible.seen_in(heading).lower_ascii())
-}
-
 spec fn body_of(rows: [List<List<u8>>]) -> List<List<List<u8>>> {
   if rows.is_empty() { [] } else { rows[1..] }
 }
@@ -67,48 +62,19 @@ pub spec fn Sheet.remaining(self) -> List<List<List<u8>>> {
   picked(table_of(@reader.remaining()), @positions)
 }
 
-// Headings may be in any order and case, and other columns are ignored. The file may leave out
-// those of the `columns` that are `optional`, and their cells are then empty. So that a slip can't
-// pass for that, a heading that's nearly one of theirs is a mistake.
+// An optional column that the file leaves out has empty cells.
 //
 // Rows of blank cells are skipped above the header. Below it they're returned like any other, and
 // `allows_ragged_blanks` lets them have any number of cells.
-pub fn Sheet.new(
-  file: [u8],
-  columns: [Text],
-  optional: [Text] = [],
-  allows_ragged_blanks: Bool = false,
-) -> Sheet {
-  claim if succeeds { result.remaining() == rows_in(file, columns) }
+pub fn Sheet.new(file: [u8], columns: [Column], allows_ragged_blanks: Bool = false) -> Sheet {
+  claim if succeeds {
+    result.remaining() == rows_in(file, header.names_of(columns))
+  }
 
   // csv.named_reader would refuse a repeated heading, even of a column that's ignored.
   var reader = csv.reader(as_text(file), ',')
   headings = read_headings(edit reader)
-  var positions = List<Int?>()
-  for at, column in columns {
-    invariant positions.size == at and every i in 0..at {
-      (if positions[i] is some(found) { 0 <= found < headings.size })
-        and headings_of(table_in(file)).find(columns[i].bytes) == positions[i]
-    }
-
-    position = headings.find(column)
-    if position is none and not optional.has(column) {
-      fail Mistake { line: reader.line, message: "the header has no column \"{column}\"" }
-    }
-
-    if position is some(first) and headings[first + 1..].has(column) {
-      fail malformed(csv.ParseError { line: reader.line, kind: :duplicate_column })
-    }
-
-    positions.push(position)
-  }
-
-  for typed in reader.row {
-    if optional.first_where(column => is_near_miss(name_of(typed), column)) is some(meant) {
-      fail Mistake { line: reader.line, message: "the heading \"{typed}\" should be \"{meant}\"" }
-    }
-  }
-
+  positions = header.locate(reader.line, headings, columns)
   Sheet { reader, width: headings.size, positions, allows_ragged_blanks }
 }
 
@@ -148,33 +114,18 @@ fn read_headings(edit reader: csv.Reader) -> List<Text> {
   spec rows = from_header(table_of((old reader).remaining()))
 
   claim reader.separator_byte() == ',' and not reader.is_exact()
-  claim if succeeds { result.map(heading => heading.bytes) == headings_of(rows) }
+  claim if succeeds {
+    result.map(heading => heading.bytes) == (rows.first() else [])
+  }
+
   claim if succeeds { table_of(reader.remaining()) == body_of(rows) }
 
   loop {
     invariant from_header(table_of(reader.remaining())) == rows
 
     if not read_row(edit reader) { return [] }
-    if not visible.are_blank(reader.row) { return reader.row.map(heading => name_of(heading)) }
+    if not visible.are_blank(reader.row) { return reader.row }
   }
-}
-
-fn name_of(heading: Str) -> Text { visible.trim(heading).lower_ascii() }
-
-// Returns whether the two differ, but only in spaces, hyphens, underscores or a final s.
-fn is_near_miss(name: Str, column: Str) -> Bool {
-  (typed, wanted) = (run_together(name), run_together(column))
-  name != column and (typed == wanted or typed == "{wanted}s" or "{typed}s" == wanted)
-}
-
-fn run_together(name: Str) -> Text {
-  Text.from_chars(name.char_list().filter(c => not c.is_space() and not is_connector(c)))
-}
-
-table is_connector(c: Char) -> Bool {
-  '-' or '\u{2010}' or '\u{2011}' or '﹣' or '－' => true
-  '_' or '＿' => true
-  else        => false
 }
 
 // Like `reader.next`, which skips empty lines, but this also skips those that have only spaces.
@@ -196,14 +147,4 @@ fn read_row(edit reader: csv.Reader) -> Bool {
     if not has_row { return false }
     if not (reader.row is [only] and only.is_blank()) { return true }
   }
-}
-
-fn malformed(error: csv.ParseError) -> Mistake {
-  hint = if error.kind is :wrong_cell_count {
-    " (a cell that has a comma needs quotes)"
-  } else {
-    ""
-  }
-
-  Mistake { line: error.line, message: "{error.kind.message()}{hint}" }
 }

@@ -1,7 +1,14 @@
 import random
 
-fn rows_of(file: [u8], optional: [Text] = []) -> List<Text> {
-  var rows = List<Text>(), input = Sheet(file, ["id", "note"], optional)
+const id_and_note: List<Column> = [Column { name: "id" }, Column { name: "note" }]
+
+const optional_id: List<Column> = [
+  Column { name: "id", is_optional: true },
+  Column { name: "note" },
+]
+
+fn rows_of(file: [u8], columns: [Column] = id_and_note) -> List<Text> {
+  var rows = List<Text>(), input = Sheet(file, columns)
   while input.next() is some(cells) { rows.push("{input.line()}: {cells.join("/")}") }
   rows
 }
@@ -32,7 +39,7 @@ fn quoted_line(cells: [Text]) -> Text {
 }
 
 fn cells_in(file: [u8]) -> List<List<Text>> {
-  var rows = List<List<Text>>(), input = Sheet(file, ["id", "note"])
+  var rows = List<List<Text>>(), input = Sheet(file, id_and_note)
   while input.next() is some(cells) { rows.push(cells) }
   rows
 }
@@ -95,12 +102,12 @@ test "a missing column is a mistake, even in an empty file" {
 }
 
 test "an optional column is read if it's there, and is empty if it isn't" {
-  expect rows_of("note,ID\ndog,a\n", optional: ["id"]) == ["2: a/dog"]
-  expect rows_of("note,route\ndog,7\n", optional: ["id"]) == ["2: /dog"]
+  expect rows_of("note,ID\ndog,a\n", optional_id) == ["2: a/dog"]
+  expect rows_of("note,route\ndog,7\n", optional_id) == ["2: /dog"]
 }
 
 test "an optional column can't be repeated, and doesn't excuse another" {
-  expect rows_of(each("id,note,Id\n", "id,route\n"), optional: ["id"]) fails Mistake { line: 1, .. }
+  expect rows_of(each("id,note,Id\n", "id,route\n"), optional_id) fails Mistake { line: 1, .. }
 }
 
 test "a malformed row is a mistake" {

@@ -2,10 +2,10 @@
 import csv
 import random
 import unicode
+import ./mistake { Mistake }
 import ./phrase_table
 import ./report
 import ./search { Finder }
-import ./sheet { Mistake }
 
 // The cells of both files, each with its header first.
 data Day { table_rows: List<List<Text>>, notes: List<List<Text>> }
