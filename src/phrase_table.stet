@@ -25,10 +25,9 @@ const columns: List<Column> =
 
 fn Cell.among(self, cells: [Text]) -> Str { cells[Int(self)] }
 
-// `rows` has what was read from each of `given` that isn't blank, in order.
+// `rows` has what was read from each of `given`, in order.
 spec fn are_read_from(rows: [Phrase], given: [List<List<u8>>]) -> Bool {
-  filled = given.filter(cells => not visible.shows_nothing(cells))
-  rows.size == filled.size and every at, row in rows { is_read_from(row, filled[at]) }
+  rows.size == given.size and every at, row in rows { is_read_from(row, given[at]) }
 }
 
 spec fn is_read_from(row: Phrase, given: [List<u8>]) -> Bool {
@@ -43,7 +42,7 @@ spec fn is_read_from(row: Phrase, given: [List<u8>]) -> Bool {
 spec data Rows { all: List<Phrase> }
 
 pub fn read(file: [u8]) -> List<Phrase> {
-  spec given = sheet.rows_in(file, header.names_of(columns))
+  spec given = sheet.rows_in(file, header.names_of(columns), :blank_rows)
 
   claim if succeeds { search.is_usable(result) }
 
@@ -70,7 +69,7 @@ pub fn read(file: [u8]) -> List<Phrase> {
   }
 
   var joiner = Joiner()
-  var input = Sheet(file, columns, allows_ragged_blanks: true)
+  var input = Sheet(file, columns, skipping: :blank_rows)
   while input.next() is some(cells) {
     spec done = given.size - input.remaining().size
 
@@ -81,9 +80,6 @@ pub fn read(file: [u8]) -> List<Phrase> {
         and not row.code.is_empty()
         and visible.has_no_invisible(row.code)
     }
-
-    // A spreadsheet saves a blank row as a row of empty cells.
-    if visible.are_blank(cells) { continue }
 
     line = input.line()
     joiner.add(line, read_row(line, cells))

@@ -12,7 +12,7 @@ const columns: List<Column> = [Column { name: "id" }, Column { name: "note" }]
 const headings: List<Text> = ["id", "code", "decided_by", "overruled", "cancelled"]
 
 pub fn code_notes(finder: Finder, notes: [u8]) -> Text {
-  spec given = sheet.rows_in(notes, ["id", "note"])
+  spec given = sheet.rows_in(notes, ["id", "note"], :empty_lines)
 
   // Read back as CSV, the report has its header and then one row for each note, in order.
   claim if succeeds { csv.table_of(result, ',').size == 1 + given.size }
@@ -28,7 +28,7 @@ pub fn code_notes(finder: Finder, notes: [u8]) -> Text {
     }
   }
 
-  var input = Sheet(notes, columns), report = Output()
+  var input = Sheet(notes, columns, skipping: :empty_lines), report = Output()
   report.add(headings)
   while input.next() is some(cells) {
     spec done = report.rows.size - 1

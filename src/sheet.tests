@@ -7,8 +7,12 @@ const optional_id: List<Column> = [
   Column { name: "note" },
 ]
 
-fn rows_of(file: [u8], columns: [Column] = id_and_note) -> List<Text> {
-  var rows = List<Text>(), input = Sheet(file, columns)
+fn rows_of(
+  file: [u8],
+  columns: [Column] = id_and_note,
+  skipping: Skipping = :empty_lines,
+) -> List<Text> {
+  var rows = List<Text>(), input = Sheet(file, columns, skipping)
   while input.next() is some(cells) { rows.push("{input.line()}: {cells.join("/")}") }
   rows
 }
@@ -39,7 +43,7 @@ fn quoted_line(cells: [Text]) -> Text {
 }
 
 fn cells_in(file: [u8]) -> List<List<Text>> {
-  var rows = List<List<Text>>(), input = Sheet(file, id_and_note)
+  var rows = List<List<Text>>(), input = Sheet(file, id_and_note, :empty_lines)
   while input.next() is some(cells) { rows.push(cells) }
   rows
 }
@@ -72,25 +76,25 @@ table Spacing | text: Str {
   line_end    | "\r\n"
 }
 
-fn blank_lines(spacing: [Spacing]) -> Text { spacing.map(it => it.text).join("") }
+fn empty_lines(spacing: [Spacing]) -> Text { spacing.map(it => it.text).join("") }
 
-test "a file is accepted and gives the same rows, whatever blank lines it has and wherever" (
+test "a file is accepted and gives the same rows, whatever empty lines it has and wherever" (
   before: List<Spacing>,
   notes: List<(List<Spacing>, Text, Text)>,
   after: List<Spacing>,
 ) {
-  var file = "{blank_lines(before)}\nid,note\n"
-  for (gap, id, note) in notes { file.add("{blank_lines(gap)}\n{quoted_line([id, note])}") }
-  file.add(blank_lines(after))
+  var file = "{empty_lines(before)}\nid,note\n"
+  for (gap, id, note) in notes { file.add("{empty_lines(gap)}\n{quoted_line([id, note])}") }
+  file.add(empty_lines(after))
 
   expect cells_in(file) == notes.map(((_, id, note)) => copy [id, note][..])
 }
 
-test "line numbers count blank lines and line breaks in cells" {
+test "line numbers count empty lines and line breaks in cells" {
   expect rows_of("id,note\n\na,\"dog,\ngate\"\nb,") == ["3: a/dog,\ngate", "5: b/"]
 }
 
-test "a line that has only spaces is blank" {
+test "a line that has only spaces is an empty line" {
   expect rows_of("id,note\na,dog\n \nb,leak\n\t") == ["2: a/dog", "4: b/leak"]
 }
 
@@ -125,7 +129,12 @@ test "bytes that aren't UTF-8 are a mistake on their line" {
   }
 }
 
-test "below the header, a row of blank cells is returned, and must have the header's width" {
+test "where only empty lines are skipped, a blank row is returned, and must have the header's width" {
   expect rows_of(" ,,\n\u{ad}\nid,note\n , \n") == ["4:  / "]
   expect rows_of("id,note\n{each(",,", "\u{ad}")}\n") fails Mistake { line: 2, .. }
+}
+
+test "where blank rows are skipped, so is one of the header's width with text only in other columns" {
+  expect rows_of("id,note,why\n,\n\u{ad}\n,,x\n,dog,\n", skipping: :blank_rows) == ["5: /dog"]
+  expect rows_of("id,note,why\n,,,x\n", skipping: :blank_rows) fails Mistake { line: 2, .. }
 }

@@ -21,14 +21,14 @@ pub spec fn seen_in(cell: [u8]) -> List<u8> {
   unicode.utf8_of_chars(shown[first..last + 1])
 }
 
-// Unlike `Str.is_blank`, this knows all of the invisible characters, such as the soft hyphen.
 pub fn are_blank(cells: [Text]) -> Bool {
   claim result == shows_nothing(cells.map(cell => cell.bytes))
 
   cells.all(cell => is_blank(cell))
 }
 
-fn is_blank(cell: Str) -> Bool {
+// Unlike `Str.is_blank`, this knows all of the invisible characters, such as the soft hyphen.
+pub fn is_blank(cell: Str) -> Bool {
   claim result == every c in utf8_chars(cell) { is_blank_char(c) or is_invisible(c) }
 
   prove cell.char_list() == cell.chars.remaining()
