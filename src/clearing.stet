@@ -1,7 +1,8 @@
 // The clearing rule: which of the phrases in a note are cleared by what follows, as in "leak
 // fixed".
 import ./negation { is_excepted }
-import ./ranking { Occurrence, Phrase }
+import ./phrase { Phrase }
+import ./ranking { Occurrence }
 import ./spelling { is_at }
 import ./words { Word }
 
@@ -17,11 +18,10 @@ pub spec fn first_clears_at(words: [Word], found: Occurrence, at: Int) -> Bool {
 // The rule in the owner's words: one of the row's remarks starts at `at`, which is after the
 // phrase. At most five words lie between, and each is one of the row's links.
 pub spec fn clears_at(words: [Word], found: Occurrence, at: Int) -> Bool {
-  clearing = found.phrase.cleared_by.value
   0 < found.end <= at < words.size
     and at - found.end <= 5
-    and (every between in found.end..at { clearing.links.has(words[between].text) })
-    and any remark in clearing.remarks {
+    and (every between in found.end..at { found.phrase.links.has(words[between].text) })
+    and any remark in found.phrase.remarks {
       is_at(remark, words, at)
         and is_about(words, found.phrase, words[found.end - 1].clause, at, at + remark.size)
     }
@@ -47,19 +47,18 @@ pub fn find_remark(words: [Word], found: Occurrence) -> Size? {
   claim (result is not none) == is_cleared(words, found)
   claim if result is some(at) { first_clears_at(words, found, at) }
 
-  clearing = found.phrase.cleared_by.value
-  if clearing.remarks.is_empty() { return none }
+  if found.phrase.remarks.is_empty() { return none }
 
   clause = words[found.end - 1].clause
   for at in found.end..min(found.end + max_links + 1, words.size) {
-    for remark in clearing.remarks {
+    for remark in found.phrase.remarks {
       if spelling.matches_at(remark, words, at)
           and counts(words, found.phrase, clause, at, at + remark.size) {
         return at
       }
     }
 
-    if not clearing.links.has(words[at].text) { break }
+    if not found.phrase.links.has(words[at].text) { break }
   }
 
   none

@@ -1,5 +1,3 @@
-import ./ranking { Clearing }
-
 // Returns the word, counted from 1, at which the phrase that begins the note is cleared.
 fn cleared_at(
   note: Str,
@@ -12,9 +10,10 @@ fn cleared_at(
     text: "leak",
     code: "LEAK",
     rank: 1,
-    negations: ["no", "not"],
+    negations: Frozen.of(["no", "not"]),
     exceptions: Frozen.of(exceptions.map(text => words.split(text))),
-    cleared_by: Frozen.of(Clearing { remarks: remarks.map(text => words.split(text)), links }),
+    remarks: Frozen.of(remarks.map(text => words.split(text))),
+    links: Frozen.of(copy links),
   }
 
   find_remark(words.split(note), Occurrence { phrase, start: 0, end: length }).map(at => at + 1)

@@ -5,7 +5,8 @@ part proofs/cell_order, proofs/exceptions, proofs/remarks, proofs/repeats
 import ./clearing { clears_at }
 import ./joining { are_joined, is_joined, lists }
 import ./negation { is_negated }
-import ./ranking { Occurrence, Phrase, beats }
+import ./phrase { Phrase }
+import ./ranking { Occurrence, beats }
 import ./search { Finder, key_for, occurs }
 import ./spelling
 import ./verdict { Cancellation, Verdict, is_cancelled, is_explained }
@@ -18,10 +19,9 @@ pub spec fn stands(finder: Finder, note: [Word], it: Occurrence) -> Bool {
 
 // One of the row's own remarks starts at `at`, with nothing but that row's links since the phrase.
 pub spec fn leads_to_remark(note: [Word], it: Occurrence, at: Int) -> Bool {
-  own = it.phrase.cleared_by.value
   it.end <= at < note.size
-    and (every word in note[it.end..at] { own.links.has(word.text) })
-    and any remark in own.remarks { spelling.is_at(remark, note, at) }
+    and (every word in note[it.end..at] { it.phrase.links.has(word.text) })
+    and any remark in it.phrase.remarks { spelling.is_at(remark, note, at) }
 }
 
 pub fn judge(finder: Finder, text: Str) -> Verdict {

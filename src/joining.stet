@@ -1,6 +1,6 @@
 // Joins the rows of the table that list the same phrase, so that they count as one row.
 import ./mistake { Mistake }
-import ./ranking { Clearing, Phrase }
+import ./phrase { Phrase }
 import ./search { key_for }
 import ./words { Word }
 
@@ -10,9 +10,9 @@ pub type Item = negation(Text) | exception(List<Word>) | remark(List<Word>) | li
 pub spec fn lists(row: Phrase, item: Item) -> Bool {
   match item {
     :negation(word) => row.negations.has(word)
-    :exception(piece) => row.exceptions.value.has(piece)
-    :remark(piece) => row.cleared_by.value.remarks.has(piece)
-    :link(word) => row.cleared_by.value.links.has(word)
+    :exception(piece) => row.exceptions.has(piece)
+    :remark(piece) => row.remarks.has(piece)
+    :link(word) => row.links.has(word)
   }
 }
 
@@ -53,7 +53,7 @@ pub spec fn have_no_repeat(rows: [Phrase]) -> Bool {
 
 // No link of `a` is a negation of `b`.
 pub spec fn has_no_negating_link(a: Phrase, b: Phrase) -> Bool {
-  every link in a.cleared_by.value.links { not b.negations.has(link) }
+  every link in a.links { not b.negations.has(link) }
 }
 
 // The two rows may be in one table.
@@ -214,9 +214,9 @@ fn Pool.add(edit self, row: Phrase) {
   // The report shows this spelling, so it mustn't depend on which row came first.
   if row.text < @text { @text = row.text }
   @negations.extend(row.negations)
-  @exceptions.extend(row.exceptions.value)
-  @remarks.extend(row.cleared_by.value.remarks)
-  @links.extend(row.cleared_by.value.links)
+  @exceptions.extend(row.exceptions)
+  @remarks.extend(row.remarks)
+  @links.extend(row.links)
 }
 
 // Returns a word that's a link in the row and a negation in the pool, or the other way around.
@@ -227,11 +227,11 @@ fn Pool.find_clash(self, row: Phrase) -> Text? {
   }
 
   claim if result is none {
-    (every link in row.cleared_by.value.links { not @lists(:negation(link)) })
+    (every link in row.links { not @lists(:negation(link)) })
       and every negation in row.negations { not @lists(:link(negation)) }
   }
 
-  row.cleared_by.value.links.first_where(link => @negations.has(link))
+  row.links.first_where(link => @negations.has(link))
     else row.negations.first_where(negation => @links.has(negation))
 }
 
@@ -243,9 +243,10 @@ fn Pool.joined(self, first: Phrase) -> Phrase {
     text: @text,
     code: first.code,
     rank: first.rank,
-    negations: @negations.keys(),
+    negations: Frozen.of(@negations.keys()),
     exceptions: Frozen.of(@exceptions.keys()),
-    cleared_by: Frozen.of(Clearing { remarks: @remarks.keys(), links: @links.keys() }),
+    remarks: Frozen.of(@remarks.keys()),
+    links: Frozen.of(@links.keys()),
   }
 }
 
@@ -257,7 +258,7 @@ proof fn joins_no_negating_link(phrase: Phrase, rows: [Phrase]) {
 
   claim has_no_negating_link(phrase, phrase)
 
-  prove every link in phrase.cleared_by.value.links {
+  prove every link in phrase.links {
     lists(phrase, :link(link)) and not lists(phrase, :negation(link))
   }
 }

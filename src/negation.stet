@@ -1,5 +1,6 @@
 // The negation rule: which of the phrases in a note are cancelled.
-import ./ranking { Exceptions, Occurrence }
+import ./phrase { Wordings }
+import ./ranking { Occurrence }
 import ./spelling { is_at }
 import ./words { Word }
 
@@ -15,8 +16,8 @@ pub spec fn is_negated(words: [Word], found: Occurrence) -> Bool {
 }
 
 // The note has one of the exceptions at a place that includes the word at `at`.
-pub spec fn is_excepted(words: [Word], at: Int, exceptions: Exceptions) -> Bool {
-  any exception in exceptions.value {
+pub spec fn is_excepted(words: [Word], at: Int, exceptions: Wordings) -> Bool {
+  any exception in exceptions {
     any start in 0..=at {
       is_at(exception, words, start) and at < start + exception.size
     }
@@ -33,7 +34,7 @@ pub type Clauses {
 
   // How far a clause's negation is known to appear only inside these exceptions. Rows that have the
   // same exceptions share an entry.
-  excepted_until: Map<(Word, Exceptions), Size> = Map(),
+  excepted_until: Map<(Word, Wordings), Size> = Map(),
 }
   claim every word, at in @first_at { at < @words.size and @words[at] == word }
   claim every at, word in @words { @first_at.get(word) is some(first) and first <= at }
@@ -41,12 +42,7 @@ pub type Clauses {
     end <= @words.size and is_always_excepted(@words, key.0, key.1, end)
   }
 
-spec fn is_always_excepted(
-  words: [Word],
-  negation: Word,
-  exceptions: Exceptions,
-  end: Int,
-) -> Bool {
+spec fn is_always_excepted(words: [Word], negation: Word, exceptions: Wordings, end: Int) -> Bool {
   every at in 0..min(end, words.size) {
     if words[at] == negation { is_excepted(words, at, exceptions) }
   }
@@ -84,7 +80,7 @@ pub fn Clauses.negates(edit self, found: Occurrence) -> Bool {
     if first >= found.start { continue }
 
     exceptions = found.phrase.exceptions
-    if exceptions.value.is_empty() or @words[found.start - 1] == negation { return true }
+    if exceptions.is_empty() or @words[found.start - 1] == negation { return true }
     if @has_outside(negation, exceptions, first, found.start) { return true }
   }
 
@@ -96,7 +92,7 @@ pub fn Clauses.negates(edit self, found: Occurrence) -> Bool {
 fn Clauses.has_outside(
   edit self,
   negation: Word,
-  exceptions: Exceptions,
+  exceptions: Wordings,
   first: Size,
   end: Size,
 ) -> Bool {
@@ -113,10 +109,10 @@ fn Clauses.has_outside(
   false
 }
 
-pub fn is_in_any(words: [Word], at: Size, exceptions: Exceptions) -> Bool {
+pub fn is_in_any(words: [Word], at: Size, exceptions: Wordings) -> Bool {
   claim result == is_excepted(words, at, exceptions)
 
-  for exception in exceptions.value {
+  for exception in exceptions {
     for start in max(at + 1 - exception.size, 0)..=at {
       if spelling.matches_at(exception, words, start) { return true }
     }

@@ -1,4 +1,4 @@
-import ./ranking { Phrase }
+import ./phrase { Phrase }
 
 // Returns whether a phrase that "no" and "not" negate is cancelled if it starts at this word.
 fn is_cancelled(note: Str, start: Size, exceptions: [Text] = []) -> Bool {
@@ -8,7 +8,14 @@ fn is_cancelled(note: Str, start: Size, exceptions: [Text] = []) -> Bool {
 
 fn leak_at(start: Size, remarks: [Text]) -> Occurrence {
   exceptions = Frozen.of(remarks.map(remark => words.split(remark)))
-  phrase = Phrase { text: "leak", code: "LEAK", rank: 1, negations: ["no", "not"], exceptions }
+  phrase = Phrase {
+    text: "leak",
+    code: "LEAK",
+    rank: 1,
+    negations: Frozen.of(["no", "not"]),
+    exceptions,
+  }
+
   Occurrence { phrase, start, end: start + 1 }
 }
 

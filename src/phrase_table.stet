@@ -3,7 +3,7 @@ import unicode
 import ./header { Column }
 import ./joining { Joiner, has_no_negating_link }
 import ./mistake { Mistake }
-import ./ranking { Clearing, Phrase }
+import ./phrase { Phrase, Wordings, Words }
 import ./search
 import ./sheet { Sheet }
 import ./visible
@@ -119,13 +119,11 @@ fn read_row(line: Int, cells: [Text]) -> Phrase {
     message: "the rank \"{Cell.rank.among(cells)}\" isn't a whole number that fits in 64 bits",
   }
 
-  negations =
-    unicode.words(Cell.negations.among(cells)).map(typed => read_word(line, "negation", typed))
-  exceptions = Frozen.of(read_pieces(line, "exception", Cell.exceptions.among(cells)))
-  remarks = read_pieces(line, "remark", Cell.cleared_by.among(cells))
-  links = unicode.words(Cell.links.among(cells)).map(typed => read_link(line, typed, negations))
-  cleared_by = Frozen.of(Clearing { remarks, links })
-  Phrase { text, code, rank, negations, exceptions, cleared_by }
+  negations = read_negations(line, Cell.negations.among(cells))
+  exceptions = read_wordings(line, "exception", Cell.exceptions.among(cells))
+  remarks = read_wordings(line, "remark", Cell.cleared_by.among(cells))
+  links = read_links(line, Cell.links.among(cells), negations)
+  Phrase { text, code, rank, negations, exceptions, remarks, links }
 }
 
 // Exceptions are listed with semicolons, but the phrase "leak; leaking" would match neither word.
@@ -139,6 +137,18 @@ fn refuse_list(line: Int, phrase: Str) {
   }
 }
 
+fn read_negations(line: Int, cell: Str) -> Words {
+  Frozen.of(unicode.words(cell).map(typed => read_word(line, "negation", typed)))
+}
+
+fn read_links(line: Int, cell: Str, negations: Words) -> Words {
+  claim if succeeds {
+    every link in result { not negations.has(link) }
+  }
+
+  Frozen.of(unicode.words(cell).map(typed => read_link(line, typed, negations)))
+}
+
 // Anything but a single word, such as "no|not", would never be found in a note.
 fn read_word(line: Int, kind: Str, typed: Str) -> Text {
   if words.split(typed) is [word] and word.text == words.normalize(typed) { return word.text }
@@ -150,7 +160,9 @@ fn read_word(line: Int, kind: Str, typed: Str) -> Text {
 }
 
 // If "not" were a link, "leak not fixed" would be cleared.
-fn read_link(line: Int, typed: Str, negations: [Text]) -> Text {
+fn read_link(line: Int, typed: Str, negations: Words) -> Text {
+  claim if succeeds { not negations.has(result) }
+
   link = read_word(line, "link", typed)
   if negations.has(link) {
     fail Mistake { line, message: "the link \"{typed}\" is also the row's negation \"{link}\"" }
@@ -160,9 +172,9 @@ fn read_link(line: Int, typed: Str, negations: [Text]) -> Text {
 }
 
 // Reads a cell of exceptions or of remarks.
-fn read_pieces(line: Int, kind: Str, cell: Str) -> List<List<Word>> {
+fn read_wordings(line: Int, kind: Str, cell: Str) -> Wordings {
   pieces = cell.split(';').filter(piece => not piece.is_blank())
-  pieces.map(piece => read_piece(line, kind, unicode.trim(piece)))
+  Frozen.of(pieces.map(piece => read_piece(line, kind, unicode.trim(piece))))
 }
 
 // Unlike in a phrase, a line break here ends a clause, since it may stand for a missing semicolon.

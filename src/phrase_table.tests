@@ -2,8 +2,13 @@ fn read_rows(rows: Str) -> List<Phrase> { read("phrase,code,rank,negations\n{row
 
 test "rows are read, and their negations are spelled as a note's words are" {
   expect read_rows(" Gas  leak , S01 , 90 ,No  ISN’T w/o\n,,,\nest,E09,-1,\n") == [
-    Phrase { text: "Gas leak", code: "S01", rank: 90, negations: ["no", "isn't", "w/o"] },
-    Phrase { text: "est", code: "E09", rank: -1, negations: [] },
+    Phrase {
+      text: "Gas leak",
+      code: "S01",
+      rank: 90,
+      negations: Frozen.of(["no", "isn't", "w/o"]),
+    },
+    Phrase { text: "est", code: "E09", rank: -1 },
   ]
 }
 
@@ -35,7 +40,7 @@ test "a phrase can't be listed again with another code and rank, however it's ty
 
 fn exceptions_in(cell: Str) -> List<Text> {
   phrases = read("phrase,code,rank,negations,exceptions\nleak,S01,1,no,\"{cell}\"\n")
-  phrases[0].exceptions.value.map(remark => remark.map(word => word.text).join(" "))
+  phrases[0].exceptions.map(remark => remark.map(word => word.text).join(" "))
 }
 
 test "semicolons divide exceptions, and blank pieces are skipped" {
@@ -111,16 +116,16 @@ test "a code, or a column that's ignored, may have a sign" {
   expect read("phrase,code,rank,negations,why\nlow,P<10,1,,psi<10\n")[0].code == "P<10"
 }
 
-fn clearing_in(remarks: Str, links: Str) -> Clearing {
+fn clearing_in(remarks: Str, links: Str) -> Phrase {
   row = "\"{links}\",leak,S01,1,no Never,\"{remarks}\""
-  read("Links,phrase,code,rank,negations,cleared_by\n{row}\n")[0].cleared_by.value
+  read("Links,phrase,code,rank,negations,cleared_by\n{row}\n")[0]
 }
 
 test "remarks are read as exceptions are, and links as negations are" {
   clearing = clearing_in("; FIXED;; not-found\n; (but ok).; fixed", " Was ISN’T\nbut was")
   expect clearing.remarks.map(remark => remark.map(word => word.text).join(" "))
     == ["fixed", "not found", "but ok", "fixed"]
-  expect clearing.links == ["was", "isn't", "but", "was"]
+  expect clearing.links.value == ["was", "isn't", "but", "was"]
 }
 
 test "a remark needs a word, and can't have a clause end or a sign inside it" {

@@ -1,24 +1,5 @@
 // The rank rule: which of the phrases in a note decides its code.
-import ./words { Word }
-
-// A row of the analysts' table. Its negations and links are spelled as `words.split` spells words.
-pub data Phrase {
-  text: Text,
-  code: Text,
-  rank: Int,
-  negations: List<Text> = [],
-  exceptions: Exceptions = Frozen.of([]),
-  cleared_by: Frozen<Clearing> = Frozen.of(Clearing {}),
-}
-
-// The words of each exception, such as "no access", which aren't about a row's phrase. They're
-// frozen so that every occurrence of the phrase can share them.
-pub type Exceptions = Frozen<List<List<Word>>>
-
-// The words of each remark, such as "not found", that clears a row's phrase by following it, and
-// the links, such as "was", that may come between the two.
-pub data Clearing { remarks: List<List<Word>> = [], links: List<Text> = [] }
-  where every remark in remarks { remark.size > 0 }
+import ./phrase { Phrase }
 
 // A place where a note has a phrase. It covers the note's words from `start` up to `end`.
 pub data Occurrence { phrase: Phrase, start: Size, end: Size }

@@ -1,7 +1,8 @@
 // Finds every place where a note has a phrase, including places that overlap.
 import extra/multi_search { Match }
 import ./needles { Needles }
-import ./ranking { Occurrence, Phrase }
+import ./phrase { Phrase }
+import ./ranking { Occurrence }
 import ./spelling { Spelling, is_at, spell, spells }
 import ./words { Word, are_plain }
 

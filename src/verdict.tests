@@ -1,7 +1,11 @@
-import ./ranking { Phrase }
+import ./phrase { Phrase }
 
 fn word_at(start: Size, code: Str, rank: Int) -> Occurrence {
-  Occurrence { phrase: Phrase { text: code, code, rank, negations: ["no"] }, start, end: start + 1 }
+  Occurrence {
+    phrase: Phrase { text: code, code, rank, negations: Frozen.of(["no"]) },
+    start,
+    end: start + 1,
+  }
 }
 
 fn negated(place: Occurrence) -> Cancellation { Cancellation { place, reason: :negated } }

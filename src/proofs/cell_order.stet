@@ -19,7 +19,7 @@ pub spec fn are_twins(a: Phrase, b: Phrase) -> Bool { keeps_cells(a, b) and keep
 pub spec fn keeps_cells(before: Phrase, after: Phrase) -> Bool {
   (every negation in before.negations { after.negations.has(negation) })
     and keeps_exceptions(
-      Phrase { ..before, negations: after.negations, cleared_by: after.cleared_by },
+      Phrase { ..before, negations: after.negations, remarks: after.remarks, links: after.links },
       after,
     )
     and keeps_clearing(before, after)

@@ -4,7 +4,7 @@ part of coding
 // The row `after` has all the exceptions of `before`, and maybe more, and is otherwise the same.
 pub spec fn keeps_exceptions(before: Phrase, after: Phrase) -> Bool {
   after == Phrase { ..before, exceptions: after.exceptions }
-    and every exception in before.exceptions.value { after.exceptions.value.has(exception) }
+    and every exception in before.exceptions { after.exceptions.has(exception) }
 }
 
 // Giving one row more exceptions cancels none of its places, and changes nothing for another row.

@@ -3,10 +3,8 @@ part of coding
 
 // The row `after` has all the remarks and links of `before`, and maybe more.
 pub spec fn keeps_clearing(before: Phrase, after: Phrase) -> Bool {
-  had = before.cleared_by.value
-  has = after.cleared_by.value
-  (every remark in had.remarks { has.remarks.has(remark) })
-    and every link in had.links { has.links.has(link) }
+  (every remark in before.remarks { after.remarks.has(remark) })
+    and every link in before.links { after.links.has(link) }
 }
 
 // Giving one row more remarks or links makes none of its cancelled places stand, and changes
@@ -41,7 +39,8 @@ pub proof fn more_remarks_revive_nothing(a: Finder, b: Finder, row: Size, text: 
 }
 
 pub spec fn only_gains_clearing(before: Phrase, after: Phrase) -> Bool {
-  after == Phrase { ..before, cleared_by: after.cleared_by } and keeps_clearing(before, after)
+  after == Phrase { ..before, remarks: after.remarks, links: after.links }
+    and keeps_clearing(before, after)
 }
 
 // A row's place is still found if the row gains remarks or links, and is still cancelled if it was.

@@ -49,7 +49,7 @@ proof fn joins_in_one_way(x: Phrase, y: Phrase, rows: [Phrase]) {
   claim keeps_cells(x, y)
 
   prove every it in x.negations { lists(x, :negation(it)) and lists(y, :negation(it)) }
-  prove every it in x.exceptions.value { lists(x, :exception(it)) and lists(y, :exception(it)) }
-  prove every it in x.cleared_by.value.remarks { lists(x, :remark(it)) and lists(y, :remark(it)) }
-  prove every it in x.cleared_by.value.links { lists(x, :link(it)) and lists(y, :link(it)) }
+  prove every it in x.exceptions { lists(x, :exception(it)) and lists(y, :exception(it)) }
+  prove every it in x.remarks { lists(x, :remark(it)) and lists(y, :remark(it)) }
+  prove every it in x.links { lists(x, :link(it)) and lists(y, :link(it)) }
 }
