@@ -1,7 +1,7 @@
 // Joins the rows of the table that list the same phrase, so that they count as one row.
 import ./mistake { Mistake }
 import ./phrase { Phrase }
-import ./search { key_for }
+import ./search { have_no_repeat, key_for }
 import ./words { Word }
 
 // What a row may add to its phrase.
@@ -42,12 +42,6 @@ pub spec fn is_joined(phrase: Phrase, rows: [Phrase]) -> Bool {
 pub spec fn are_joined(phrases: [Phrase], rows: [Phrase]) -> Bool {
   (every phrase in phrases { is_joined(phrase, rows) }) and every row in rows {
     any phrase in phrases { key_for(phrase.text) == key_for(row.text) }
-  }
-}
-
-pub spec fn have_no_repeat(rows: [Phrase]) -> Bool {
-  every i in 0..rows.size {
-    every j in 0..i { key_for(rows[j].text) != key_for(rows[i].text) }
   }
 }
 

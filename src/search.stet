@@ -17,6 +17,8 @@ pub type Entry { pub readonly phrase: Phrase, pub readonly words: List<Word>, ke
   claim are_plain(@words) and spells(@key, @words)
 
 fn Entry.new(take phrase: Phrase) -> Entry {
+  claim result.phrase == old phrase and result.key.text == key_for(result.phrase.text)
+
   phrase_words = words.split(phrase.text)
   Entry { phrase, key: spell(phrase_words), words: phrase_words }
 }
@@ -35,12 +37,16 @@ pub spec fn key_for(text: Text) -> Text {
   if is_spelled { spell(words.split(text)).text } else { "" }
 }
 
-// Every phrase has at least one word, and no two have the same key.
-pub spec fn is_usable(phrases: [Phrase]) -> Bool {
+// No two of the phrases have the same key.
+pub spec fn have_no_repeat(phrases: [Phrase]) -> Bool {
   every i in 0..phrases.size {
-    words.split(phrases[i].text).size > 0
-      and every j in 0..i { key_of(phrases[j]) != key_of(phrases[i]) }
+    every j in 0..i { key_for(phrases[j].text) != key_for(phrases[i].text) }
   }
+}
+
+// Every phrase has at least one word, and none is repeated.
+pub spec fn is_usable(phrases: [Phrase]) -> Bool {
+  have_no_repeat(phrases) and every phrase in phrases { words.split(phrase.text).size > 0 }
 }
 
 // What it means for a note to have one of a table's phrases.
@@ -65,7 +71,7 @@ pub fn Finder.new(take phrases: List<Phrase>) -> Finder {
     invariant entries.size == at and every i, entry in entries {
       entry.phrase == (old phrases)[i]
         and entry.words.size > 0
-        and entry.key.text == key_of((old phrases)[i])
+        and entry.key.text == key_for(entry.phrase.text)
     }
 
     entries.push(Entry(phrase))

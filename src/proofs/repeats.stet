@@ -18,7 +18,7 @@ pub proof fn copies_are_ignored(a: Finder, a_rows: [Phrase], b: Finder, b_rows: 
 pub proof fn only_repeats_are_joined(joined: Finder, unjoined: Finder) {
   spec rows = unjoined.phrases()
 
-  require joining.have_no_repeat(rows), are_joined(joined.phrases(), rows)
+  require search.have_no_repeat(rows), are_joined(joined.phrases(), rows)
 
   claim have_same_cells(joined, unjoined)
 
