@@ -1,6 +1,6 @@
 // Codes one note from its text. The claims here are the spec's rules in full, from the table's
 // phrases to the code.
-part proofs/cell_order, proofs/exceptions, proofs/remarks, proofs/repeats
+part proofs/exceptions, proofs/order, proofs/remarks, proofs/repeats
 
 import ./clearing { clears_at }
 import ./joining { are_joined, is_joined, lists }
@@ -60,22 +60,4 @@ pub fn judge(finder: Finder, text: Str) -> Verdict {
   note = words.split(text)
   found = finder.find_all(note)
   verdict.decide(note, found)
-}
-
-// Two tables that have the same rows, in any order, give a note the same code and the same report.
-pub proof fn row_order_is_ignored(a: Finder, b: Finder, text: Str) {
-  require is_permutation(a.phrases(), b.phrases())
-  claim judge(a, text) == judge(b, text)
-
-  note = words.split(text)
-  same_rows_occur(a, b, note)
-  same_rows_occur(b, a, note)
-  verdict.has_one_verdict(note, a.find_all(note), b.find_all(note))
-}
-
-proof fn same_rows_occur(a: Finder, b: Finder, note: [Word]) {
-  require is_permutation(a.phrases(), b.phrases())
-  claim every it: Occurrence {
-    if occurs(a.entries, note, it) { occurs(b.entries, note, it) }
-  }
 }

@@ -24,6 +24,12 @@ pub spec fn is_in_order(all: [Occurrence]) -> Bool {
 pub fn ranked(take occurrences: List<Occurrence>) -> List<Occurrence> {
   claim is_permutation(result, old occurrences)
   claim is_in_order(result)
+
+  // Every tie is settled in one way, so the order given can't change which code comes first.
+  claim every later in 0..result.size {
+    every earlier in 0..later { not precedes(result[later], result[earlier]) }
+  }
+
   claim every other in result { not beats(other, result[0]) }
 
   // Where the spec leaves a tie, the longer phrase wins.
@@ -43,26 +49,4 @@ pub fn precedes(a: Occurrence, b: Occurrence) -> Bool {
   // No two phrases of a table cover the same words. Comparing codes means that the result doesn't
   // rely on that to be independent of the order it was given.
   a.phrase.code < b.phrase.code
-}
-
-pub proof fn order_is_ignored(a: List<Occurrence>, b: List<Occurrence>) {
-  require is_permutation(a, b), not a.is_empty()
-  claim ranked(a)[0].phrase.code == ranked(b)[0].phrase.code
-}
-
-// No two of the occurrences cover the same words, as is so for the phrases of one table.
-pub spec fn has_one_per_place(all: [Occurrence]) -> Bool {
-  every a in all {
-    every b in all {
-      if a.start == b.start and a.end == b.end { a == b }
-    }
-  }
-}
-
-// Not just the first place, but the whole order, is the same however the list was given.
-pub proof fn has_one_order(a: List<Occurrence>, b: List<Occurrence>) {
-  require is_permutation(a, b), has_one_per_place(a)
-  claim ranked(a) == ranked(b)
-
-  permutation_sorted(ranked(a), ranked(b), (x, y) => precedes(x, y))
 }

@@ -85,26 +85,6 @@ pub fn decide(words: [Word], take found: List<Occurrence>) -> Verdict {
   Verdict { standing, cancelled }
 }
 
-// The order of the table's rows could only show in the order that phrases are found.
-pub proof fn order_is_ignored(words: [Word], a: [Occurrence], b: [Occurrence]) {
-  require is_permutation(a, b)
-  require every each in a { each.start < each.end <= words.size }
-  require every each in b { each.start < each.end <= words.size }
-
-  claim decide(words, a).code() == decide(words, b).code()
-}
-
-// Nor does it change which phrases are reported, or their order.
-pub proof fn has_one_verdict(words: [Word], a: [Occurrence], b: [Occurrence]) {
-  require is_permutation(a, b), ranking.has_one_per_place(a)
-  require every each in a { each.start < each.end <= words.size }
-  require every each in b { each.start < each.end <= words.size }
-
-  claim decide(words, a) == decide(words, b)
-
-  ranking.has_one_order(a, b)
-}
-
 // Ruling something out, as in "no leak" or "leak fixed", neither gives a note a code nor takes its
 // code away, however high that phrase ranks.
 pub proof fn cancelled_phrase_changes_nothing(

@@ -1,5 +1,19 @@
-// The order of the table's rows, and of each cell's list, makes no difference to a note.
+// The order of the table's rows, and of each cell's list, makes no difference to a note. The
+// promises are `row_order_is_ignored` and `cell_order_is_ignored`, and the other lemmas serve them.
 part of coding
+
+// ## The promises
+
+// Two tables that have the same rows, in any order, give a note the same code and the same report.
+pub proof fn row_order_is_ignored(a: Finder, b: Finder, text: Str) {
+  require is_permutation(a.phrases(), b.phrases())
+  claim judge(a, text) == judge(b, text)
+
+  note = words.split(text)
+  same_rows_occur(a, b, note)
+  same_rows_occur(b, a, note)
+  has_one_verdict(note, a.find_all(note), b.find_all(note))
+}
 
 // The two tables differ only in the order of their rows and of each row's negations, exceptions,
 // remarks and links, or in repeating some of those within a row.
@@ -64,6 +78,45 @@ pub proof fn cell_order_is_ignored(a: Finder, b: Finder, text: Str) {
   }
 }
 
+// ## Why the rows' order is ignored
+
+proof fn same_rows_occur(a: Finder, b: Finder, note: [Word]) {
+  require is_permutation(a.phrases(), b.phrases())
+  claim every it: Occurrence {
+    if occurs(a.entries, note, it) { occurs(b.entries, note, it) }
+  }
+}
+
+// No two of the occurrences cover the same words, as is so for the phrases of one table.
+spec fn has_one_per_place(all: [Occurrence]) -> Bool {
+  every a in all {
+    every b in all {
+      if a.start == b.start and a.end == b.end { a == b }
+    }
+  }
+}
+
+// Not just the first place, but the whole order, is the same however the list was given.
+proof fn has_one_order(a: List<Occurrence>, b: List<Occurrence>) {
+  require is_permutation(a, b), has_one_per_place(a)
+  claim ranking.ranked(a) == ranking.ranked(b)
+
+  permutation_sorted(ranking.ranked(a), ranking.ranked(b), (x, y) => ranking.precedes(x, y))
+}
+
+// The order of the table's rows could only show in the order that phrases are found.
+proof fn has_one_verdict(words: [Word], a: [Occurrence], b: [Occurrence]) {
+  require is_permutation(a, b), has_one_per_place(a)
+  require every each in a { each.start < each.end <= words.size }
+  require every each in b { each.start < each.end <= words.size }
+
+  claim verdict.decide(words, a) == verdict.decide(words, b)
+
+  has_one_order(a, b)
+}
+
+// ## Why a cell's order is ignored
+
 // Each of `some_of` is in `all`, but for what `bare` leaves out.
 spec fn is_within(some_of: [Occurrence], all: [Occurrence]) -> Bool {
   every it in some_of {
@@ -125,7 +178,7 @@ proof fn is_strictly_ranked(finder: Finder, text: Str) {
 }
 
 proof fn strict_part(found: [Occurrence], listed: [Occurrence]) {
-  require ranking.has_one_per_place(found), ranking.is_in_order(listed)
+  require has_one_per_place(found), ranking.is_in_order(listed)
   require every it in listed { found.has(it) and listed.count_of(it) == 1 }
   claim is_strict(listed)
 
