@@ -49,21 +49,12 @@ pub fn decide(words: [Word], take found: List<Occurrence>) -> Verdict {
     }
   }
 
-  // The ties that the spec leaves open are settled in one way too.
-  claim every other in given {
-    if not is_cancelled(words, other) { not ranking.precedes(other, result.standing[0]) }
-  }
-
-  // Nothing is lost, repeated or put in the wrong list.
-  claim is_permutation(result.standing + result.cancelled_places(), given)
-  claim every each in result.standing { not is_cancelled(words, each) }
-  claim every each in result.cancelled_places() { is_cancelled(words, each) }
-  claim every each in result.cancelled { is_explained(words, each) }
-
-  // Each list is in order of precedence, all the way down.
-  claim ranking.is_in_order(result.standing) and ranking.is_in_order(result.cancelled_places())
+  // Each phrase that was found is in just one list, the right one, in order of precedence.
   claim result.standing == ranking.ranked(given).filter(each => not is_cancelled(words, each))
   claim result.cancelled_places() == ranking.ranked(given).filter(each => is_cancelled(words, each))
+
+  // Each cancelled phrase has its true reason.
+  claim every each in result.cancelled { is_explained(words, each) }
 
   var clauses = Clauses(words), standing = List<Occurrence>(), cancelled = List<Cancellation>()
   for index, place in take ranking.ranked(found) {
