@@ -1,11 +1,12 @@
 // Codes one note from its text. The claims here are the spec's rules in full, from the table's
-// phrases to the code.
-part proofs/exceptions, proofs/order, proofs/remarks, proofs/repeats
+// phrases to the code. The parts compare two tables: with one row changed, in another order, and
+// with rows repeated.
+part proofs/one_row, proofs/order, proofs/repeats
 
 import ./clearing { clears_at }
 import ./joining { are_joined, is_joined, lists }
 import ./negation { is_negated }
-import ./phrase { Phrase }
+import ./phrase { Phrase, keeps_exceptions, keeps_links, keeps_negations, keeps_remarks }
 import ./ranking { Occurrence, beats }
 import ./search { Finder, key_for, occurs }
 import ./spelling

@@ -23,3 +23,21 @@ pub data Phrase {
 
 pub type Words = Frozen<List<Text>>
 pub type Wordings = Frozen<List<List<Word>>>
+
+// Each of these compares one list of two rows. `after` has all that `before` has, in any order, and
+// maybe more.
+pub spec fn keeps_negations(before: Phrase, after: Phrase) -> Bool {
+  every negation in before.negations { after.negations.has(negation) }
+}
+
+pub spec fn keeps_exceptions(before: Phrase, after: Phrase) -> Bool {
+  every exception in before.exceptions { after.exceptions.has(exception) }
+}
+
+pub spec fn keeps_remarks(before: Phrase, after: Phrase) -> Bool {
+  every remark in before.remarks { after.remarks.has(remark) }
+}
+
+pub spec fn keeps_links(before: Phrase, after: Phrase) -> Bool {
+  every link in before.links { after.links.has(link) }
+}

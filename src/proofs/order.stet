@@ -28,15 +28,15 @@ pub spec fn has_twins(a: Finder, b: Finder) -> Bool {
 
 pub spec fn are_twins(a: Phrase, b: Phrase) -> Bool { keeps_cells(a, b) and keeps_cells(b, a) }
 
-// The row `after` has all the negations, exceptions, remarks and links of `before`, and is
-// otherwise the same.
+// The row `after` has the phrase, code and rank of `before`, and all that's in its four lists.
 pub spec fn keeps_cells(before: Phrase, after: Phrase) -> Bool {
-  (every negation in before.negations { after.negations.has(negation) })
-    and keeps_exceptions(
-      Phrase { ..before, negations: after.negations, remarks: after.remarks, links: after.links },
-      after,
-    )
-    and keeps_clearing(before, after)
+  after.text == before.text
+    and after.code == before.code
+    and after.rank == before.rank
+    and keeps_negations(before, after)
+    and keeps_exceptions(before, after)
+    and keeps_remarks(before, after)
+    and keeps_links(before, after)
 }
 
 // All that the report may show of an occurrence.
