@@ -77,7 +77,7 @@ fn counts(words: [Word], phrase: Phrase, clause: Size, start: Size, end: Size) -
   if runs_on and (clauses_on == 1 or phrase.negations.has(last.text)) { return false }
 
   for at in start..end {
-    if negation.is_in_any(words, at, phrase.exceptions) { return false }
+    if negation.is_in_exception(words, at, phrase.exceptions) { return false }
   }
 
   true

@@ -33,7 +33,7 @@ pub fn locate(line: Int, headings: [Text], columns: [Column]) -> List<Int?> {
   columns.map(column => names.find(column.name))
 }
 
-fn name_of(heading: Str) -> Text { visible.trim(heading).lower_ascii() }
+fn name_of(heading: Str) -> Text { visible.as_seen(heading).lower_ascii() }
 
 fn refuse_missing_or_repeated(line: Int, names: [Text], column: Column) {
   count = names.count(name => name == column.name)

@@ -103,7 +103,7 @@ fn is_negated(row: Row, note: [Typed], start: Int) -> Bool {
   false
 }
 
-// Each of the ticket's reasons for a remark after a phrase not to clear it.
+// Each reason for a remark after a phrase not to clear it.
 type Obstacle =
   | too_far
   | not_a_link
@@ -384,7 +384,7 @@ test "repeated phrases match the model, in any order and with copies pasted anyw
 
 // The comparisons above would still pass if their draws stopped reaching the cases that they're
 // for.
-test "the drawn notes have each hard kind of phrase, both standing and cancelled" {
+test "the drawn notes have each hard kind of phrase, both negated and not" {
   want_negated = each(false, true)
   var rng = random.new(1), found = List<List<Typed>>()
   for _ in 0..50 {
@@ -411,17 +411,17 @@ test "the drawn notes have each hard kind of phrase, both standing and cancelled
 }
 
 // What became of a phrase that has one of its negations earlier in the clause, inside an exception.
-type Fate = saved | cancelled_by_neighbor | cancelled_by_another
+type Fate = saved | negated_by_neighbor | negated_by_another
 
 // Only exceptions of several words count here, since they're the harder ones to find.
 fn fate_of(row: Row, note: [Typed], start: Int) -> Fate? {
-  longer = row.exceptions.filter(remark => remark.size > 1)
+  longer = row.exceptions.filter(exception => exception.size > 1)
   is_excepted = excepted_words(Row { ..row, exceptions: longer }, note)
   clause_start = note[..start + 1].find_last_where(it => it.begins_clause()) else 0
   for at in reverse clause_start..start {
     if not row.negations.has(note[at].token) or not is_excepted[at] { continue }
     if not is_negated(row, note, start) { return :saved }
-    return if at == start - 1 { :cancelled_by_neighbor } else { :cancelled_by_another }
+    return if at == start - 1 { :negated_by_neighbor } else { :negated_by_another }
   }
 
   none

@@ -1,4 +1,4 @@
-// The negation rule: which of the phrases in a note are cancelled.
+// The negation rule: which of the phrases in a note are negated, as in "no leak".
 import ./phrase { Wordings }
 import ./ranking { Occurrence }
 import ./spelling { is_at }
@@ -102,14 +102,14 @@ fn Clauses.has_outside(
 
   edit at = @excepted_until.get_or_insert((negation, exceptions), first)
   while at < end {
-    if @words[at] == negation and not is_in_any(@words, at, exceptions) { return true }
+    if @words[at] == negation and not is_in_exception(@words, at, exceptions) { return true }
     at += 1
   }
 
   false
 }
 
-pub fn is_in_any(words: [Word], at: Size, exceptions: Wordings) -> Bool {
+pub fn is_in_exception(words: [Word], at: Size, exceptions: Wordings) -> Bool {
   claim result == is_excepted(words, at, exceptions)
 
   for exception in exceptions {

@@ -111,10 +111,10 @@ fn read_row(line: Int, cells: [Text]) -> Phrase {
   if words.split(text).is_empty() { fail Mistake { line, message: "the phrase has no words" } }
 
   // In the report, an empty code means that a note has none.
-  code = visible.trim(Cell.code.among(cells))
+  code = visible.as_seen(Cell.code.among(cells))
   if code.is_empty() { fail Mistake { line, message: "the code is empty" } }
 
-  rank = visible.trim(Cell.rank.among(cells)).to_int() else fail Mistake {
+  rank = visible.as_seen(Cell.rank.among(cells)).to_int() else fail Mistake {
     line,
     message: "the rank \"{Cell.rank.among(cells)}\" isn't a whole number that fits in 64 bits",
   }

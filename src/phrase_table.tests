@@ -31,8 +31,9 @@ test "negations are single words with spaces between them" {
   expect read_rows("dog,S01,1,\"{negations}\"") fails Mistake { line: 2, .. }
 }
 
-test "a phrase can't be listed again with another code and rank, however it's typed" {
-  expect read_rows("gate locked,S01,1,\ndog,S02,1,\nGate-Locked.,S03,2,") fails Mistake {
+test "a phrase can't be listed again with another code or rank, however it's typed" {
+  code_and_rank = each("S03,1", "S01,2", "S03,2")
+  expect read_rows("gate locked,S01,1,\ndog,S02,1,\nGate-Locked.,{code_and_rank},") fails Mistake {
     line: 4,
     message: "the phrase \"Gate-Locked.\" is already on line 2",
   }
@@ -40,7 +41,7 @@ test "a phrase can't be listed again with another code and rank, however it's ty
 
 fn exceptions_in(cell: Str) -> List<Text> {
   phrases = read("phrase,code,rank,negations,exceptions\nleak,S01,1,no,\"{cell}\"\n")
-  phrases[0].exceptions.map(remark => remark.map(word => word.text).join(" "))
+  phrases[0].exceptions.map(exception => exception.map(word => word.text).join(" "))
 }
 
 test "semicolons divide exceptions, and blank pieces are skipped" {

@@ -36,7 +36,7 @@ pub fn is_blank(cell: Str) -> Bool {
 }
 
 // Returns the cell without the spaces around it, and without any invisible character.
-pub fn trim(cell: Str) -> Text {
+pub fn as_seen(cell: Str) -> Text {
   claim result.bytes == seen_in(cell) and has_no_invisible(result)
 
   // Nearly every cell takes this path, without which a large table loads a fifth slower.
