@@ -6,6 +6,8 @@ import ./phrase_table
 import ./report
 import ./search { Finder }
 
+// ## The model
+
 // There are few tokens so that phrases often overlap, and some are parts of others.
 table Token | text: Str {
   no        | "no"
@@ -198,6 +200,8 @@ fn expected_cells(rows: [Row], note: [Typed]) -> List<Text> {
   [code, decided_by, standing.join("; "), cancelled.join("; ")]
 }
 
+// ## Running the program
+
 fn spaced(tokens: [Token]) -> Text { tokens.map(token => token.text).join(" ") }
 
 fn pieces_cell(pieces: [List<Typed>]) -> Text { "\"{pieces.map(it => written(it)).join(";")}\"" }
@@ -220,6 +224,8 @@ fn actual_rows(rows: [Row], notes: [List<Typed>]) -> List<List<Text>> {
   for id, note in notes { notes_file.add("{id},\"{written(note)}\"\n") }
   csv.rows(report.code_notes(Finder(phrase_table.read(table_file)), notes_file), ',').split_off(1)
 }
+
+// ## Comparing the two on drawn days
 
 fn draw_tokens(edit rng: random.Rng, from: [Token], count: Int) -> List<Token> {
   var tokens = List<Token>()
@@ -382,24 +388,36 @@ test "repeated phrases match the model, in any order and with copies pasted anyw
   expect actual_rows(rows, notes) == expected
 }
 
+// ## What the draws reach
 // The comparisons above would still pass if their draws stopped reaching the cases that they're
 // for.
-test "the drawn notes have each hard kind of phrase, both negated and not" {
-  want_negated = each(false, true)
-  var rng = random.new(1), found = List<List<Typed>>()
+
+// The note has the row's phrase from `start` on.
+data Place { row: Row, note: List<Typed>, start: Int }
+
+// Returns every place where a note has a phrase, on 50 days that are drawn as above.
+fn drawn_places(has_remarks: Bool) -> List<Place> {
+  var rng = random.new(1), places = List<Place>()
   for _ in 0..50 {
-    (rows, notes) = draw_day(edit rng)
-    for note in notes {
-      for start in 0..note.size {
-        found.extend(
-          rows
-            .filter(row => is_at(row.phrase, note, start))
-            .filter(row => is_negated(row, note, start) == want_negated)
-            .map(row => row.phrase)
-        )
+    (drawn_rows, drawn_notes) = draw_day(edit rng)
+    rows = if has_remarks { with_remarks(edit rng, drawn_rows, drawn_notes) } else { drawn_rows }
+    for note in drawn_notes + draw_link_runs(edit rng, rows) {
+      for row in rows {
+        for start in 0..note.size {
+          if is_at(row.phrase, note, start) { places.push(Place { row, note, start }) }
+        }
       }
     }
   }
+
+  places
+}
+
+test "the drawn notes have each hard kind of phrase, both negated and not" {
+  want_negated = each(false, true)
+  found = drawn_places(has_remarks: false)
+    .filter(it => is_negated(it.row, it.note, it.start) == want_negated)
+    .map(it => copy it.row.phrase)
 
   for token in Token.all {
     expect found.any(phrase => phrase.any(it => it.token == token))
@@ -428,43 +446,23 @@ fn fate_of(row: Row, note: [Typed], start: Int) -> Fate? {
 }
 
 test "the drawn notes have excepted negations, before phrases that stand and that don't" {
-  var rng = random.new(1), fates = Set<Fate>()
-  for _ in 0..50 {
-    (rows, notes) = draw_day(edit rng)
-    for note in notes {
-      for start in 0..note.size {
-        for row in rows {
-          if is_at(row.phrase, note, start) and fate_of(row, note, start) is some(fate) {
-            fates.add(fate)
-          }
-        }
-      }
-    }
-  }
-
+  fates =
+    Set.of(drawn_places(has_remarks: false).filter_map(it => fate_of(it.row, it.note, it.start)))
   expect fates.size == Fate.all.size
 }
 
 test "the drawn notes have phrases cleared at each distance, and kept by each obstacle alone" {
-  var rng = random.new(1), distances = Set<Int>(), obstacles = Set<Obstacle>()
-  for _ in 0..50 {
-    (drawn_rows, drawn_notes) = draw_day(edit rng)
-    rows = with_remarks(edit rng, drawn_rows, drawn_notes)
-    notes = drawn_notes + draw_link_runs(edit rng, rows)
-    for row in rows {
-      for note in notes {
-        for start in 0..note.size {
-          if not is_at(row.phrase, note, start) or is_negated(row, note, start) { continue }
-          if cleared_at(row, note, start) is some(at) {
-            distances.add(at - start - row.phrase.size)
-            continue
-          }
+  var distances = Set<Int>(), obstacles = Set<Obstacle>()
+  for place in drawn_places(has_remarks: true) {
+    Place { row, note, start } = place
+    if is_negated(row, note, start) { continue }
+    if cleared_at(row, note, start) is some(at) {
+      distances.add(at - start - row.phrase.size)
+      continue
+    }
 
-          for (_, in_the_way) in remarks_after(row, note, start) {
-            if in_the_way is [only] { obstacles.add(only) }
-          }
-        }
-      }
+    for (_, in_the_way) in remarks_after(row, note, start) {
+      if in_the_way is [only] { obstacles.add(only) }
     }
   }
 
