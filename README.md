@@ -1,67 +1,72 @@
 # notecode
 
-Gives each meter reader's note one skip or estimate code, or none, from a table of phrases. It
-reports the phrase that decided the code, those it overruled, and those that were cancelled, by a
-negation as in "no leak" or by a remark as in "leak fixed".
+Meter readers leave short notes such as "dog loose, gate locked", and billing needs a skip code or
+an estimate code for each. notecode reads a day's notes and the analysts' table of phrases, and
+gives each note one code, or none. Its report says which phrases led to that answer.
 
-    stet build -o tmp/notecode
-    tmp/notecode examples/phrases.csv examples/notes.csv
+## Coding a day's notes
+The table is a CSV file with a row for each phrase. This one is examples/phrases.csv:
 
-For the notes "dog loose, gate locked", "no leak at meter", "dial fogged, est" and "read ok", that
-prints:
+```
+phrase,code,rank,negations,exceptions,cleared_by,links
+leak,SKIP-HAZARD,100,no not w/o,no access; no key; no answer,fixed; repaired; not found; none,is was has been now at the meter valve
+dog loose,SKIP-DOG,90,no,no access; no key; no answer,,
+dog,SKIP-DOG,40,no friendly,no access; no key; no answer; inside fence,inside; tied up,is was
+gate locked,SKIP-LOCKED,70,no,no access; no key; no answer,,
+no access,SKIP-ACCESS,60,,,,
+dial fogged,EST-DIAL,50,,,,
+est,EST-OTHER,10,no not don't,,,
+```
 
-    id,code,decided_by,overruled,cancelled
-    1001,SKIP-DOG,dog loose [SKIP-DOG rank 90 word 1],gate locked [SKIP-LOCKED rank 70 word 3]; dog [SKIP-DOG rank 40 word 1],
-    1002,,,,leak [SKIP-HAZARD rank 100 word 2]
-    1003,EST-DIAL,dial fogged [EST-DIAL rank 50 word 1],est [EST-OTHER rank 10 word 3],
-    1004,,,,
+Its first row says that a note with the word "leak" gets the code `SKIP-HAZARD`, unless it also has
+a phrase with a rank above 100. The other four cells say when that word doesn't count:
+- A **negation** cancels the phrase by coming before it, as in "no leak".
+- An **exception** is a wording that's about something else, so its words don't cancel the phrase.
+  "No access due to leak" still has a leak.
+- A **remark**, in the column `cleared_by`, cancels the phrase by following it, as in "leak fixed".
+  The phrase is then said to be cleared.
+- A **link** is a word that may come between the phrase and a remark, as in "leak was fixed".
 
-An empty `code` means none, and `word 3` is where in the note the phrase starts. A phrase that a
-remark cleared is listed as `leak [SKIP-HAZARD rank 100 word 1 cleared at word 4]`, which is where
-the earliest such remark starts. If a negation cancels it too, that part is left out.
+The notes are a CSV file too. These are examples/notes.csv:
 
-## The files
-Both are UTF-8 CSV with a header. Columns may be in any order, and other columns are ignored. A
-heading's case doesn't count, nor do spaces of any kind around it, or invisible characters anywhere
-in it. Those are the ones that a note ignores, such as U+200B, U+FEFF and the soft hyphen. Two
-headings that name the same column are a mistake.
+```
+id,note
+1001,"dog loose, gate locked"
+1002,no leak at meter
+1003,"dial fogged, est"
+1004,read ok
+```
 
-- **The table** has `phrase`, `code`, `rank` and `negations`. A rank is a whole number, and the
-  largest is the highest. Negations are single words with spaces between them, such as `no not w/o`,
-  or nothing. Invisible characters don't count anywhere in a code or a rank, and a code that has
-  nothing else is a mistake.
-- **The table may also have** one column of `exceptions`: wordings that aren't about that row's
-  phrase, with semicolons between them, such as `no access; no key; no one home`. Blank pieces are
-  skipped. An exception needs a word, and can't have a clause end inside it, such as a comma, a line
-  break or "but". One that shares no word with its row's negations or remarks does nothing.
-- **It may have one column `cleared_by`,** with the remarks that clear the row's phrase by following
-  it, such as `fixed; not found; none`. They're written as exceptions are, and the same mistakes are
-  refused.
-- **It may have one column of `links`,** the words that may come between the phrase and a remark,
-  such as `was at the valve`. They're written as negations are, and a link that's also one of its
-  row's negations is a mistake. Links with no remarks do nothing.
-- **A heading that's nearly right is a mistake,** even beside the right one. That's one in the table
-  that differs from `exceptions`, `cleared_by` or `links` only in spaces, hyphens, underscores or a
-  final s, such as `exception`, `Link` or `Cleared By`.
-- **A phrase may be listed again,** anywhere in the table, with the same code and rank. Its rows
-  then count as one, which has all of their negations, exceptions, remarks and links. So a link from
-  one leads to a remark from another, and a link that's a negation in any of them is a mistake. So
-  is a repeat with another code or rank: `HAZ` isn't `haz`, though `090` is `90`. If the rows spell
-  the phrase differently, the report shows the spelling that sorts first, such as "Leak" before
-  "leak".
-- **A row has one phrase,** so a semicolon, plain or wide, between two of its words is a mistake.
-  Give `leak` and `leaking` a row each.
-- **A row of blank cells is skipped** anywhere in the table, and above the notes' header, however
-  many cells it has. It still counts in line numbers. Below the notes' header, `,` is a note and
-  gets its row.
-- **Signs aren't matched,** so a phrase, an exception or a remark that has any of `< > = ≤ ≥ ≠` is a
-  mistake. Notes may have them, and there they only separate words.
-- **The notes** have `id` and `note`. If the file is left out or is `-`, they're read from standard
-  input.
+From the top of this project, build the program and run it on those two files:
 
-The exit code is 1 for a mistake in a file, with its line on standard error and no rows printed.
-It's 2 for a wrong command line or a file that can't be read, and 3 if the output was lost. If
-the program that reads the output closes the pipe early, it's 141.
+```
+stet build -o tmp/notecode
+tmp/notecode examples/phrases.csv examples/notes.csv
+```
+
+It prints this report, which has one row for each note:
+
+```
+id,code,decided_by,overruled,cancelled
+1001,SKIP-DOG,dog loose [SKIP-DOG rank 90 word 1],gate locked [SKIP-LOCKED rank 70 word 3]; dog [SKIP-DOG rank 40 word 1],
+1002,,,,leak [SKIP-HAZARD rank 100 word 2]
+1003,EST-DIAL,dial fogged [EST-DIAL rank 50 word 1],est [EST-OTHER rank 10 word 3],
+1004,,,,
+```
+
+- `code` is the note's code, and is empty if the note gets none.
+- `decided_by` is the phrase that set the code, with its rank and the word at which it starts.
+- `overruled` lists the other phrases that stood, even those with the same code, from the strongest
+  down.
+- `cancelled` lists the phrases that were negated or cleared, in the same order. One that was
+  cleared is shown as `leak [SKIP-HAZARD rank 100 word 1 cleared at word 4]`, which says where the
+  earliest such remark starts. If it was negated too, that part is left out.
+
+If the notes' file is left out or is `-`, the notes are read from standard input.
+
+The exit code is 0 when the whole report was printed. It's 1 for a mistake in a file, with its line
+on standard error and no rows printed. It's 2 for a wrong command line or a file that can't be read,
+and 3 if the output was lost. If the program that reads the output closes the pipe early, it's 141.
 
 ## How a note is coded
 1. Phrases match whole words, whatever their case or spacing, so `est` isn't found in "west". A
@@ -91,8 +96,52 @@ the program that reads the output closes the pipe early, it's 141.
 5. Of the phrases that remain, overlapping or not, the highest rank decides. A tie goes to the one
    that starts earlier, and then to the longer one.
 
-A code is only a label, so a skip code beats an estimate code only if its rank says so. NOTES.md has
-the finer points.
+Each place where a note has a phrase is judged and reported by itself, so "no leak at meter, leak at
+valve" has a leak. A code is only a label, so a skip code beats an estimate code only if its rank
+says so.
+
+## Writing the files
+Both files are UTF-8 CSV with a header. The notes need the columns `id` and `note`. The table needs
+`phrase`, `code`, `rank` and `negations`, and may also have `exceptions`, `cleared_by` and `links`.
+NOTES.md has the finer points that aren't given here.
+
+### The table's cells
+- **A phrase** is one wording, so a semicolon, plain or wide, between two of its words is a mistake.
+  Give `leak` and `leaking` a row each.
+- **A code** can't be empty, and **a rank** is a whole number, of which the largest is the highest.
+  Invisible characters don't count anywhere in either. Those are the ones that a note ignores, such
+  as U+200B, U+FEFF and the soft hyphen.
+- **Negations and links** are single words with spaces between them, such as `no not w/o`, and the
+  cell may be empty. A link that's also one of its row's negations is a mistake. Links do nothing in
+  a row that has no remarks.
+- **Exceptions and remarks** have semicolons between them, such as `no access; no key`, and blank
+  pieces are skipped. Each needs a word, and can't have a clause end inside it, such as a comma, a
+  line break or "but". An exception does nothing if it shares no word with its row's negations or
+  remarks.
+- **Signs aren't matched,** so a phrase, an exception or a remark that has any of `< > = ≤ ≥ ≠` is a
+  mistake. Notes may have them, and there they only separate words.
+
+### Repeated phrases
+A phrase may be listed again, anywhere in the table, with the same code and rank. Its rows then
+count as one, which has all of their negations, exceptions, remarks and links. So a link from one
+leads to a remark from another, and a link that's a negation in any of them is a mistake. So is a
+repeat with another code or rank: `HAZ` isn't `haz`, though `090` is `90`. If the rows spell the
+phrase differently, the report shows the spelling that sorts first, such as "Leak" before "leak".
+
+### Headings
+Columns may be in any order, and other columns are ignored. A heading's case doesn't count, nor do
+spaces of any kind around it, or invisible characters anywhere in it. Two headings that name the
+same column are a mistake.
+
+In the table, a heading that's nearly right is a mistake too, even beside the right one. That's one
+that differs from `exceptions`, `cleared_by` or `links` only in spaces, hyphens, underscores or a
+final s, such as `exception`, `Link` or `Cleared By`.
+
+### Blank rows
+A row is blank if its cells have only spaces and invisible characters. It's skipped anywhere in the
+table, and above the notes' header, however many cells it has. Below the notes' header, only a line
+that's empty or has only spaces is skipped, so `,` is a note and gets its row. Skipped rows still
+count in line numbers.
 
 ## Limits
 Each of these can lose a code, or give a wrong one, with no warning. The notes are coded with the
@@ -146,6 +195,13 @@ example table, unless the row is given.
 - A column with an empty heading is ignored. So if the header is `id,note,` with a comma at its end,
   the unquoted line `1,no dog, leak` is accepted, and its leak is dropped.
 
+## Time and memory
+Both files and the report are held in memory. Half a million notes against 20,000 phrases take 1.5
+to 7 seconds and 100 to 200 MB. Repeated rows cost only the time to read them. A row's negations,
+exceptions, remarks and links are tried one by one, so thousands on one row can add about 10 seconds
+to such a day. A huge note can take seconds too, if it has very long phrases, or thousands with
+different exceptions in one clause.
+
 ## What's proved and what's tested
 The proofs about notes start from text that has been split into words and clauses, and from table
 rows whose phrases and lists have been read. Both of those steps are only tested.
@@ -159,16 +215,15 @@ rows whose phrases and lists have been read. Both of those steps are only tested
 **Proved of each note,** where a row means all the rows of one phrase, joined:
 - Every phrase is found wherever a note has its words, divided into clauses in the same way, and
   nowhere else. Each place is counted once, overlapping or not, as either standing or cancelled.
-- A phrase is cancelled exactly when a negation cancels it, by steps 2 and 3 above, or a remark
-  clears it, by all of step 4. A cancelled phrase never sets the code, and the code is the same as
-  if it hadn't been found.
+- A phrase is cancelled exactly when a negation cancels it, by steps 2 and 3 of "How a note is
+  coded", or a remark clears it, by all of step 4. A cancelled phrase never sets the code, and the
+  code is the same as if it hadn't been found.
 - A cancelled phrase is marked as cleared exactly when no negation cancels it, and the mark is where
   the earliest remark that clears it starts. Nothing but its own row's links lies between the two,
   and no link is one of that row's negations.
-- Giving a row more exceptions never cancels its phrase where it stood, and never changes where
-  another row's phrase stands.
-- Giving a row more remarks or links never makes its phrase stand where it was cancelled, and never
-  changes where another row's phrase stands.
+- Giving a row more exceptions never cancels its phrase where it stood. Giving it more remarks or
+  links never makes its phrase stand where it was cancelled.
+- No change to one row changes where another row's phrase stands.
 - A note gets a code exactly when some phrase isn't cancelled. It's the code of such a phrase, and
   no other such phrase has a higher rank, or the same rank and an earlier start.
 - The standing phrases and the cancelled ones are each in order: by rank, then start, then length.
@@ -177,8 +232,8 @@ rows whose phrases and lists have been read. Both of those steps are only tested
   remarks or links.
 
 **Proved of joining rows:**
-- Each row that isn't blank has its phrase in the table, with that row's code and rank. No phrase is
-  there twice or made up, and each has a word and a code.
+- Each row has its phrase in the table, with that row's code and rank, unless it's blank in every
+  column that's read. No phrase is there twice or made up, and each has a word and a code.
 - A phrase has all the negations, exceptions, remarks and links of its rows, and no others. It has
   the spelling that sorts first.
 - A repeat is refused exactly when an earlier row of that phrase has another code or rank, or a link
@@ -198,36 +253,20 @@ rely on the claims of Stet's libraries, and the search library's rest on a check
 that it makes on every run.
 
 **Only tested:**
-- Splitting text into words and clauses, numbering the clauses in turn, and ignoring case. Of this,
-  it's only proved that no word is empty or has a space or a `|`.
-- Turning a table row's cells into its phrase, negations, exceptions, remarks and links, and doing
-  so in the same way on any line.
-- Which ways of typing a phrase count as the same one.
-- Which files are accepted, apart from the rule for repeats, and the messages and line numbers. That
-  includes refusing a list in a phrase or a heading that's nearly right.
-- That invisible characters in a heading, a code or a rank, and blank rows in the table, never
-  change the report or get the files refused, and that those characters are just the ones a note
-  ignores.
-- Writing the report's last three columns: `decided_by`, `overruled` and `cancelled`.
-- Opening and reading the files that the command line names, noticing lost output, and the other
+- Text is split into words and clauses as described above, the clauses are numbered in turn, and
+  case is ignored. Of this, it's only proved that no word is empty or has a space or a `|`.
+- A table row's cells become its phrase, negations, exceptions, remarks and links, in the same way
+  on any line.
+- Different ways of typing a phrase count as the same one.
+- The right files are accepted, and the others get the right message and line number. That includes
+  refusing a list in a phrase or a heading that's nearly right. Only the rule for repeats is proved.
+- Invisible characters in a heading, a code or a rank, and blank rows in the table, never change the
+  report or get the files refused. Those characters are just the ones that a note ignores.
+- The report's last three columns, `decided_by`, `overruled` and `cancelled`, are written correctly.
+- The program reads the files that the command line names, notices lost output, and gives the other
   exit codes.
 
 Whole reports are compared with a separate model of the spec, on generated notes and shuffled
 tables, with and without exceptions, remarks and links. Those include "but", words such as can't and
 1.5, and phrases that run over a clause's end. Some have each phrase's lists dealt out among several
 rows, which spell it differently, with copies pasted in.
-
-Both files and the report are held in memory. Half a million notes against 20,000 phrases take
-1.5 to 7 seconds and 100 to 200 MB, more as the phrases vary and the notes have more of them. At
-worst, the search takes time in proportion to a note's length times that of the longest phrase.
-
-Exceptions add little, if a row has a few. They're tried one by one, so 2,000 on one row add about 7
-seconds if each of those notes needs them. A clause may be read once for each different cell of
-exceptions among its phrases, which takes 4 seconds for a single clause with 20,000 such cells.
-
-Remarks and links also add little if a row has a few, even in one huge clause. They too are tried
-one by one, so if each of those notes needs them, 2,000 remarks on one row add about 10 seconds, and
-2,000 links about 4.
-
-A repeated row costs only the time to read it, and what it lists is tried once however many rows
-list it. Pasting a row 20,000 times adds about a tenth of a second, however many notes there are.

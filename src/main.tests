@@ -3,6 +3,7 @@ import system { FakeDisk, FakeEnv, FakeLog, FakeStdout }
 import tasks
 import server/scenarios { CommandResult, run_command, start_command, write_file }
 
+const readme: Str = embed "../README.md"
 const example_table: Str = embed "../examples/phrases.csv"
 const example_notes: Str = embed "../examples/notes.csv"
 
@@ -49,6 +50,10 @@ test "the spec's examples, from a file or standard input" with scenarios {
     expect run_command("table", input: example_notes) == expected
     expect run_command("table -", input: example_notes) == expected
   })
+}
+
+test "README.md shows the example's files and its report as they are" {
+  expect readme.contains("```\n{each(example_table, example_notes, example_report)}```")
 }
 
 test "the example table keeps a hazard that follows an excepted no" with scenarios {
