@@ -46,6 +46,7 @@ pub proof fn more_exceptions_lose_nothing(a: Finder, b: Finder, row: Size, text:
       judge(b, text).standing.has(Occurrence { ..it, phrase: b.entries[row].phrase })
     }
   } by {
+    // The phrase is still found there, and nothing new cancels it.
     own_row_occurs(a, b, row, words.split(text), it)
     still_stands(words.split(text), it, b.entries[row].phrase)
   }
