@@ -36,9 +36,9 @@ These are the ones that neither SPEC.md nor README.md gives.
 - Punctuation stays inside a word in contractions (can't), numbers (1.5, 1,200, 10:30) and
   one-letter abbreviations (w/o, n/a). An apostrophe may be straight or curly, and unless it's
   between two letters it only separates words.
-- A hyphen that touches both words, or any other symbol, only separates them, so "gate-locked"
-  matches "gate locked". A sign that's drawn with letters, such as №, ™ or the º of "Nº", is a
-  symbol too, so "№ 12" has no "no".
+- A hyphen that touches both words only separates them, so "gate-locked" matches "gate locked". So
+  does any symbol that README.md doesn't list as ending a clause. A sign that's drawn with letters,
+  such as №, ™ or the º of "Nº", is such a symbol, so "№ 12" has no "no".
 
 ### Coding a note
 - A phrase matches across the end of a clause only if it has one in the same place, as "locked but
