@@ -223,7 +223,7 @@ rows whose phrases and lists have been read. Both of those steps are only tested
   and no link is one of that row's negations.
 - Giving a row more exceptions never cancels its phrase where it stood. Giving it more remarks or
   links never makes its phrase stand where it was cancelled.
-- No change to one row changes where another row's phrase stands.
+- No change to one row's code, rank or lists changes where another row's phrase stands.
 - A note gets a code exactly when some phrase isn't cancelled. It's the code of such a phrase, and
   no other such phrase has a higher rank, or the same rank and an earlier start.
 - The standing phrases and the cancelled ones are each in order: by rank, then start, then length.
